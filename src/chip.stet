@@ -1,0 +1,137 @@
+// Angular solids, and whether two of them touch.
+//
+// Every face of every stone is square to one of a fixed set of axes, so a stone is described by how
+// far it reaches along each of them. Two chips are apart if there's a gap between them along any
+// axis, and the axis along which they overlap least is the shortest way to pull them apart.
+import arrays
+import math { pi }
+import vectors { Vec3, vec3 }
+import ./geometry { Bounds, Point }
+
+// More axes let chips lie closer together, and take longer to compare.
+pub const axis_count = 128
+
+// Each axis is a vector of whole numbers, of about this length.
+const axis_length = 1024
+
+type AxisPart = i32 where -axis_length <= it <= axis_length
+
+// Spreads the axes evenly over half of a sphere, along a Fibonacci spiral.
+fn spiral(axis: Int) -> Vec3<F64> {
+  z = (F64(axis) + 0.5) / F64(axis_count)
+  turn = F64(axis) * pi * (3.0 - F64(5).sqrt())
+  radius = (1.0 - z * z).sqrt()
+  vec3(radius * turn.cos(), radius * turn.sin(), z)
+}
+
+fn axis_part(part: F64) -> AxisPart {
+  i32((part * F64(axis_length)).round().to_int() else panic("a unit vector is finite"))
+}
+
+// Each part has its own array, so that loops over the axes use vector instructions.
+const axis_x: [AxisPart; axis_count] = arrays.filled_by(axis => axis_part(spiral(axis).x))
+const axis_y: [AxisPart; axis_count] = arrays.filled_by(axis => axis_part(spiral(axis).y))
+const axis_z: [AxisPart; axis_count] = arrays.filled_by(axis => axis_part(spiral(axis).z))
+
+pub type Axis = Int where 0 <= it < axis_count
+
+pub fn axis_vector(axis: Axis) -> Vec3<F64> {
+  vec3(F64(axis_x[axis]), F64(axis_y[axis]), F64(axis_z[axis]))
+}
+
+// How far `to` is beyond `from` along an axis, times the axis's length.
+inline fn along(axis: Axis, from: Point, to: Point) -> i32 {
+  axis_x[axis] * i32(to.x - from.x)
+    + axis_y[axis] * i32(to.y - from.y)
+    + axis_z[axis] * i32(to.z - from.z)
+}
+
+// A distance from a stone's center along an axis, times the axis's length.
+pub type Reach = i32 where -(1 << 27) <= it <= 1 << 27
+
+// A solid around the origin: the points in `bounds` that are from `low` to `high` along every axis.
+pub data Stone { bounds: Bounds, low: [Reach; axis_count], high: [Reach; axis_count] }
+
+// Returns the smallest stone that holds all of these corners, to the next whole unit.
+pub fn Stone.around(corners: [Vec3<F64>]) -> Stone {
+  require corners.size > 0
+
+  x = extent(corners, vec3(1.0, 0.0, 0.0))
+  y = extent(corners, vec3(0.0, 1.0, 0.0))
+  z = extent(corners, vec3(0.0, 0.0, 1.0))
+  Stone {
+    bounds: Bounds {
+      low: Point { x: x.0, y: y.0, z: z.0 },
+      high: Point { x: x.1, y: y.1, z: z.1 },
+    },
+    low: arrays.filled_by(axis => i32(extent(corners, axis_vector(axis)).0)),
+    high: arrays.filled_by(axis => i32(extent(corners, axis_vector(axis)).1)),
+  }
+}
+
+fn extent(corners: [Vec3<F64>], direction: Vec3<F64>) -> (Int, Int) {
+  var low = F64.infinity(), high = -F64.infinity()
+  for corner in corners {
+    low = min(low, corner.dot(direction))
+    high = max(high, corner.dot(direction))
+  }
+
+  (
+    low.floor().to_int() else panic("corners are finite"),
+    high.ceil().to_int() else panic("corners are finite"),
+  )
+}
+
+// A stone at its place in the slab. `kind` is the position of its kind in the recipe.
+pub type Chip {
+  pub readonly kind: Size,
+  pub readonly stone: Frozen<Stone>,
+  pub readonly center: Point,
+  pub readonly bounds: Bounds,
+}
+
+pub fn Chip.new(kind: Size, take stone: Frozen<Stone>, center: Point) -> Chip {
+  bounds = stone.bounds.moved(center)
+  Chip { kind, stone, center, bounds }
+}
+
+// What it means for a point to be part of a chip. The claims about the slab and its tiles use this.
+pub spec fn Chip.holds(self, point: Point) -> Bool {
+  @bounds.contains(point) and every axis in 0..axis_count {
+    @stone.low[axis] <= along(axis, @center, point) <= @stone.high[axis]
+  }
+}
+
+pub fn Chip.contains(self, point: Point) -> Bool {
+  claim result == @holds(point)
+
+  @bounds.contains(point) and is_between_faces(@stone.value, @center, point)
+}
+
+simd fn is_between_faces(stone: Stone, center: Point, point: Point) -> Bool {
+  for axis in 0..axis_count {
+    distance = along(axis, center, point)
+    if distance < stone.low[axis] or distance > stone.high[axis] { return false }
+  }
+
+  true
+}
+
+// This may be false for two chips that only come close, edge to edge.
+pub fn Chip.is_clear_of(self, other: Chip) -> Bool {
+  claim if result {
+    every point: Point { not (@holds(point) and other.holds(point)) }
+  }
+
+  not @bounds.meets(other.bounds) or has_gap(self, other)
+}
+
+simd fn has_gap(a: Chip, b: Chip) -> Bool {
+  for axis in 0..axis_count {
+    shift = along(axis, a.center, b.center)
+    if a.stone.high[axis] < b.stone.low[axis] + shift { return true }
+    if b.stone.high[axis] + shift < a.stone.low[axis] { return true }
+  }
+
+  false
+}

@@ -1,0 +1,26 @@
+import ./helpers { at, diamond }
+
+test "a chip holds its center and corners, but not the corners of its box" {
+  chip = diamond(at(500, 600, 700), 100)
+  expect chip.contains(at(500, 600, 700))
+  expect chip.contains(at(600, 600, 700)) and chip.contains(at(500, 600, 600))
+  expect not chip.contains(at(601, 600, 700))
+  expect chip.contains(at(533, 633, 733)) and not chip.contains(at(545, 645, 745))
+}
+
+test "chips that share just one corner aren't clear of each other" {
+  chip = diamond(at(0, 0, 0), 100)
+  expect not chip.is_clear_of(diamond(at(200, 0, 0), 100))
+  expect chip.is_clear_of(diamond(at(201, 0, 0), 100))
+}
+
+test "chips can lie face to face, though their boxes overlap" {
+  chip = diamond(at(0, 0, 0), 100)
+  expect chip.is_clear_of(diamond(at(80, 80, 80), 100))
+  expect not chip.is_clear_of(diamond(at(60, 60, 60), 100))
+}
+
+test "a chip inside another isn't clear of it" {
+  (large, small) = (diamond(at(0, 0, 0), 1000), diamond(at(10, 20, 30), 5))
+  expect not large.is_clear_of(small) and not small.is_clear_of(large)
+}
