@@ -27,9 +27,12 @@ pub fn Bounds.encloses(self, inner: Bounds) -> Bool {
 }
 
 pub fn Bounds.meets(self, other: Bounds) -> Bool {
-  @low.x <= other.high.x and other.low.x <= @high.x
-    and @low.y <= other.high.y and other.low.y <= @high.y
-    and @low.z <= other.high.z and other.low.z <= @high.z
+  @low.x <= other.high.x
+    and other.low.x <= @high.x
+    and @low.y <= other.high.y
+    and other.low.y <= @high.y
+    and @low.z <= other.high.z
+    and other.low.z <= @high.z
 }
 
 pub fn Bounds.moved(self, offset: Point) -> Bounds {
