@@ -1,0 +1,106 @@
+// Breaks random stones of each shape.
+import math { tau }
+import random { Rng }
+import vectors { Vec3, vec3 }
+import ./chip { Stone, axis_count, axis_vector }
+import ./polyhedron { Plane, Polyhedron }
+
+// A stone starts as a box, whose length and thickness are given as multiples of its width. Each
+// side leans by up to `skew`, and then `cuts` more faces take off corners and edges. Troweling lays
+// flat and long chips down, so they tilt by at most `tilt` degrees.
+pub table Shape | length: F64 | thickness: F64 | skew: F64 | cuts: Int | tilt: F64 {
+  chunk         | 1.3         | 0.85           | 0.45      | 3         | 90.0
+  block         | 1.1         | 0.95           | 0.05      | 0         | 90.0
+  flake         | 1.3         | 0.25           | 0.5       | 4         | 25.0
+  shard         | 3.2         | 0.7            | 0.45      | 2         | 20.0
+  pebble        | 1.3         | 0.8            | 0.2       | 40        | 90.0
+}
+
+// No corner is further from a stone's center than this many times its width.
+const max_radius = 2.0
+
+// `volume` is in cubic units.
+pub data BrokenStone { stone: Stone, volume: F64 }
+
+// Returns a stone that's `width` units wide, and is turned the way that it will lie in the slab.
+pub fn Shape.break_stone(self, width: F64, edit rng: Rng) -> BrokenStone {
+  loop {
+    frame = random_frame(@tilt, edit rng)
+
+    // Leaning sides sometimes meet in a long spike, which a real stone would lose.
+    solid = Polyhedron.between(@random_faces(frame, edit rng), 4.0 * max_radius) else continue
+    scale = width / width_of(solid.corners, frame.across)
+    corners = solid.corners.map(corner => corner * scale)
+    if corners.any(corner => corner.length() > max_radius * width) { continue }
+
+    return BrokenStone { stone: Stone.around(corners), volume: solid.volume * scale.powi(3) }
+  }
+}
+
+fn width_of(corners: [Vec3<F64>], direction: Vec3<F64>) -> F64 {
+  var ahead = 0.0, behind = 0.0
+  for corner in corners {
+    ahead = max(ahead, corner.dot(direction))
+    behind = max(behind, -corner.dot(direction))
+  }
+
+  ahead + behind
+}
+
+// The directions of a stone's length, width and thickness.
+data Frame { along: Vec3<F64>, across: Vec3<F64>, up: Vec3<F64> }
+
+fn random_frame(max_tilt: F64, edit rng: Rng) -> Frame {
+  up = nearest_axis(random_direction(max_tilt.to_radians().cos(), edit rng))
+  level = up.unit_perpendicular() else panic("an axis isn't zero")
+  spin = tau * rng.float()
+  along = level * spin.cos() + up.cross(level) * spin.sin()
+  Frame { along, across: up.cross(along), up }
+}
+
+// Every direction whose z is at least `min_z` is equally likely.
+fn random_direction(min_z: F64, edit rng: Rng) -> Vec3<F64> {
+  z = min_z + (1.0 - min_z) * rng.float()
+  turn = tau * rng.float()
+  radius = (1.0 - z * z).sqrt()
+  vec3(radius * turn.cos(), radius * turn.sin(), z)
+}
+
+const unit_axes: List<Vec3<F64>> = List.filled_by(axis_count, axis => {
+  axis_vector(axis).normalize() else panic("an axis isn't zero")
+})
+
+// A Stone can only have faces that are square to an axis, so each face is turned to the nearest.
+fn nearest_axis(direction: Vec3<F64>) -> Vec3<F64> {
+  axis = unit_axes.max_by(each => each.dot(direction).abs()) else panic("there are axes")
+  if axis.dot(direction) < 0.0 { -axis } else { axis }
+}
+
+fn Shape.random_faces(self, frame: Frame, edit rng: Rng) -> List<Plane> {
+  radii = vec3(@length * vary(0.2, edit rng), 1.0, @thickness * vary(0.2, edit rng))
+  var directions = List<Vec3<F64>>()
+  for side in [vec3(1.0, 0.0, 0.0), vec3(0.0, 1.0, 0.0), vec3(0.0, 0.0, 1.0)] {
+    // A broad side leans less, or a thin stone would end up as a wedge.
+    freedom = radii.map(radius => min(1.0, side.dot(radii) / radius))
+    for sign in [1.0, -1.0] {
+      lean = vec3(spread(@skew, edit rng), spread(@skew, edit rng), spread(@skew, edit rng))
+      directions.push(side * sign + lean * freedom * side.map(part => 1.0 - part))
+    }
+  }
+
+  for _ in 0..@cuts { directions.push(random_direction(-1.0, edit rng)) }
+
+  // Each face lies close to the ellipsoid that has these radii.
+  directions.map(direction => {
+    normal =
+      nearest_axis(frame.along * direction.x + frame.across * direction.y + frame.up * direction.z)
+    local = vec3(normal.dot(frame.along), normal.dot(frame.across), normal.dot(frame.up))
+    Plane { normal, distance: (local * radii).length() * vary(0.04 + @skew / 5.0, edit rng) }
+  })
+}
+
+// Returns a number from `-amount` to `amount`.
+fn spread(amount: F64, edit rng: Rng) -> F64 { amount * (2.0 * rng.float() - 1.0) }
+
+// Returns a factor that's within `amount` of 1.
+fn vary(amount: F64, edit rng: Rng) -> F64 { 1.0 + spread(amount, edit rng) }

@@ -1,0 +1,52 @@
+import ./chip { Chip }
+import ./geometry { origin }
+import ./helpers { at }
+
+test "a stone's volume is that of the points that it holds" {
+  var rng = random.new(each(1, 2, 3))
+  broken = each(Shape.all).break_stone(1000.0, edit rng)
+  chip = Chip(0, Frozen.of(broken.stone), origin)
+  (low, high) = (chip.bounds.low, chip.bounds.high)
+
+  var inside = 0
+  for x in low.x..=high.x by 40 {
+    for y in low.y..=high.y by 40 {
+      for z in low.z..=high.z by 40 { inside += Int(chip.contains(at(x, y, z))) }
+    }
+  }
+
+  expect 0.98 < F64(inside * 40 * 40 * 40) / broken.volume < 1.02
+}
+
+test "a stone holds its center, and is about as large as was asked" (shape: Shape, seed: u16) {
+  var rng = random.new(seed)
+  broken = shape.break_stone(1000.0, edit rng)
+  bounds = broken.stone.bounds
+  expect Chip(0, Frozen.of(broken.stone), origin).contains(origin)
+  expect [bounds.high.x, bounds.high.y, bounds.high.z].all(reach => reach <= 2000)
+  expect [bounds.low.x, bounds.low.y, bounds.low.z].all(reach => reach >= -2000)
+  expect 0.02e9 < broken.volume < 4e9
+
+  // Its width lies between its narrowest and widest measures, as nearly as the axes can tell.
+  measures = List.filled_by(axis_count, axis => {
+    F64(broken.stone.high[axis] - broken.stone.low[axis]) / axis_vector(axis).length()
+  })
+
+  expect measures.any(measure => measure < 1150.0) and measures.any(measure => measure > 980.0)
+}
+
+// The average of a stone's height over its longer side, as its box measures them.
+fn steepness(shape: Shape) -> F64 {
+  var rng = random.new(1), total = 0.0
+  for _ in 0..50 {
+    bounds = shape.break_stone(1000.0, edit rng).stone.bounds
+    level = max(bounds.high.x - bounds.low.x, bounds.high.y - bounds.low.y)
+    total += F64(bounds.high.z - bounds.low.z) / F64(level)
+  }
+
+  total / 50.0
+}
+
+test "flakes and shards lie down, and chunks lie any way" {
+  expect steepness(:flake) < 0.5 and steepness(:shard) < 0.5 and steepness(:chunk) > 0.75
+}
