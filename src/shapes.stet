@@ -12,7 +12,7 @@ pub table Shape | length: F64 | thickness: F64 | skew: F64 | cuts: Int | tilt: F
   chunk         | 1.3         | 0.85           | 0.45      | 3         | 90.0
   block         | 1.1         | 0.95           | 0.05      | 0         | 90.0
   flake         | 1.3         | 0.25           | 0.5       | 4         | 25.0
-  shard         | 3.2         | 0.7            | 0.45      | 2         | 20.0
+  shard         | 3.0         | 0.7            | 0.45      | 2         | 20.0
   pebble        | 1.3         | 0.8            | 0.2       | 40        | 90.0
 }
 

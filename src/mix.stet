@@ -1,0 +1,76 @@
+// Measures out the chips for a slab, before any of them is placed.
+import random
+import ./chip { Stone }
+import ./geometry { Coordinate, Point, units_per_mm }
+import ./recipe { Kind, Recipe }
+import ./shapes { BrokenStone }
+
+// Chips lie differently against the sides of a form. So the slab is wider than the tile by this
+// much on each side, which is about the longest chip, and the tile is sawn from its middle.
+pub fn margin(recipe: Recipe) -> Coordinate {
+  var longest = 0.0
+  for kind in recipe.kinds {
+    longest = max(longest, F64(kind.largest.units) * kind.shape.length)
+  }
+
+  (longest.round().to_int() else panic("sizes are finite")).round_up(units_per_mm)
+}
+
+// The slab runs from the origin to this point.
+pub fn far_corner(recipe: Recipe) -> Point {
+  side = recipe.tile.units + 2 * margin(recipe)
+  Point { x: side, y: side, z: recipe.thickness.units }
+}
+
+pub fn slab_volume(recipe: Recipe) -> F64 {
+  corner = far_corner(recipe)
+  F64(corner.x * corner.y * corner.z)
+}
+
+// A chip that has no place yet. `kind` is a position in the recipe's `kinds`.
+pub data LooseChip { kind: Size, stone: Frozen<Stone>, volume: F64 }
+
+// A slab with this many takes minutes and a gigabyte, and a recipe can ask for a million times
+// more.
+pub const max_chips = 5_000_000
+
+pub data TooManyChips {}
+
+// After this many, a kind's stones are used again. The repeats don't show, since each is cut at a
+// different height.
+const stones_per_kind = 400
+
+// Returns the recipe's chips, from the largest to the smallest. Each kind has its share of the
+// volume, to the nearest chip.
+pub fn measure(recipe: Recipe, limit: Size = max_chips) -> List<LooseChip> {
+  all_parts = F64(recipe.kinds.sum(kind => kind.parts.units))
+  chip_volume = slab_volume(recipe) * F64(recipe.fill.units) / 10_000.0
+
+  var chips = List<LooseChip>()
+  for index, kind in recipe.kinds {
+    var rng = random.stream(recipe.seed, index + 1)
+    var volume_left = chip_volume * F64(kind.parts.units) / all_parts
+    first = chips.size
+    loop {
+      next = if chips.size - first < stones_per_kind {
+        broken = break_stone(kind, edit rng)
+        LooseChip { kind: index, stone: Frozen.of(broken.stone), volume: broken.volume }
+      } else {
+        chips[chips.size - stones_per_kind]
+      }
+
+      if volume_left < next.volume / 2.0 { break }
+      if chips.size == limit { fail TooManyChips {} }
+      volume_left -= next.volume
+      chips.push(next)
+    }
+  }
+
+  chips.sort_by(chip => -chip.volume)
+  chips
+}
+
+fn break_stone(kind: Kind, edit rng: random.Rng) -> BrokenStone {
+  width = rng.between(kind.smallest.units, kind.largest.units)
+  kind.shape.break_stone(F64(width), edit rng)
+}
