@@ -135,3 +135,33 @@ simd fn has_gap(a: Chip, b: Chip) -> Bool {
 
   false
 }
+
+// The shortest move that would take this chip clear of `other`, or none if it's clear already.
+// It's only advice for the search for room.
+pub fn Chip.escape_from(self, other: Chip) -> Vec3<F64>? {
+  if not @bounds.meets(other.bounds) { return none }
+  (overlap, way) = least_overlap(self, other)
+  if overlap < 0 { return none }
+
+  // The extra unit allows for rounding the move.
+  distance = F64(overlap) / F64(axis_length) + 1.0
+  forward = axis_vector(way / 2) * (distance / F64(axis_length))
+  if way % 2 == 0 { forward } else { -forward }
+}
+
+// Returns how deep the chips overlap where that's least, which is negative if they have a gap, and
+// the way for `a` to move: twice the axis, plus 1 if it's backward.
+simd fn least_overlap(a: Chip, b: Chip) -> (Int, Int) {
+  // The way replaces each overlap's lowest bits, so that one minimum finds both.
+  way_bits: i32 = 2 * axis_count - 1
+  var least = i32.max_value()
+  for axis in 0..axis_count {
+    shift = along(axis, a.center, b.center)
+    forward = b.stone.high[axis] + shift - a.stone.low[axis]
+    backward = a.stone.high[axis] - shift - b.stone.low[axis]
+    least = min(least, (forward & ~way_bits) | i32(2 * axis))
+    least = min(least, (backward & ~way_bits) | i32(2 * axis + 1))
+  }
+
+  (least, least & way_bits)
+}

@@ -24,3 +24,17 @@ test "a chip inside another isn't clear of it" {
   (large, small) = (diamond(at(0, 0, 0), 1000), diamond(at(10, 20, 30), 5))
   expect not large.is_clear_of(small) and not small.is_clear_of(large)
 }
+
+test "a chip's escape takes it clear, by a short way" (x: i8, y: i8, z: i8) {
+  other = diamond(at(0, 0, 0), 100)
+  chip = diamond(at(x, y, z), 60)
+  escape = chip.escape_from(other)
+  expect (escape is none) == chip.is_clear_of(other)
+
+  step = escape else return
+  expect step.length() < 110.0
+  move = at(nearest_int(step.x), nearest_int(step.y), nearest_int(step.z))
+  expect diamond(chip.center.plus(move), 60).is_clear_of(other)
+}
+
+fn nearest_int(number: F64) -> Int { number.round().to_int() else panic("it's finite") }

@@ -15,6 +15,10 @@ pub fn Point.plus(self, offset: Point) -> Point {
   Point { x: @x + offset.x, y: @y + offset.y, z: @z + offset.z }
 }
 
+pub fn Point.minus(self, offset: Point) -> Point {
+  Point { x: @x - offset.x, y: @y - offset.y, z: @z - offset.z }
+}
+
 // An upright box, which includes both of its corners.
 pub data Bounds { low: Point, high: Point }
 
@@ -37,4 +41,15 @@ pub fn Bounds.meets(self, other: Bounds) -> Bool {
 
 pub fn Bounds.moved(self, offset: Point) -> Bounds {
   Bounds { low: @low.plus(offset), high: @high.plus(offset) }
+}
+
+// Returns the point of the box that's nearest to these coordinates.
+pub fn Bounds.nearest(self, x: Int, y: Int, z: Int) -> Point {
+  Point { x: x.clamp(@low.x, @high.x), y: y.clamp(@low.y, @high.y), z: z.clamp(@low.z, @high.z) }
+}
+
+// Returns the moves that leave `inner` inside this box, or none if it's too large.
+pub fn Bounds.room_for(self, inner: Bounds) -> Bounds? {
+  (low, high) = (@low.minus(inner.low), @high.minus(inner.high))
+  if low.x > high.x or low.y > high.y or low.z > high.z { none } else { Bounds { low, high } }
 }

@@ -1,7 +1,11 @@
-// Simple solids for tests, whose sizes are known without the code that makes real stones.
+// Solids, recipes and slabs that several modules' tests use.
 import vectors { vec3 }
 import ./chip { Chip, Stone }
 import ./geometry { Point }
+import ./mix
+import ./pour { Pour }
+import ./recipe { Recipe }
+import ./recipe_file
 
 pub fn at(x: Int, y: Int, z: Int) -> Point { Point { x, y, z } }
 
@@ -10,4 +14,15 @@ pub fn diamond(center: Point, radius: Int, kind: Size = 0) -> Chip {
   r = F64(radius)
   corners = [vec3(r, 0.0, 0.0), vec3(0.0, r, 0.0), vec3(0.0, 0.0, r)]
   Chip(kind, Frozen.of(Stone.around(corners.flat_map(corner => [corner, -corner]))), center)
+}
+
+// A recipe with these lines, for a small tile in white cement, with the colors rust and coal.
+pub fn small_recipe(lines: Str) -> Recipe {
+  recipe_file.parse(
+    "cement white\ncolor rust #b5482f\ncolor coal #222\ntile 20\npixels 40\n{lines}"
+  )
+}
+
+pub fn poured(recipe: Recipe) -> Pour {
+  pour.pour(mix.measure(recipe), mix.far_corner(recipe), recipe.seed)
 }

@@ -78,3 +78,15 @@ pub fn Slab.chip_at(self, point: Point) -> Size? {
 
   none
 }
+
+// Returns the position in `chips` of each one whose box meets this one.
+pub fn Slab.chips_near(self, bounds: Bounds) -> List<Size> {
+  var near = List<Size>()
+  for cell in @grid.cells_in(bounds) {
+    for index in @cells[cell] {
+      if @chips[index].bounds.meets(bounds) { near.push_unique(index) }
+    }
+  }
+
+  near
+}

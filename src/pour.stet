@@ -1,0 +1,95 @@
+// Packs a mix's chips into a slab. Each is dropped at a random spot and nudged out of its
+// neighbors. Large chips should come first, so that the small ones fill the gaps.
+import random { Rng }
+import vectors { Vec3 }
+import ./chip { Chip }
+import ./geometry { Bounds, Point }
+import ./mix { LooseChip }
+import ./slab { Slab }
+
+// A chip is dropped this many times before it's given up. Each chip that's given up halves the
+// tries for the next, until one fits again, so that an overfull mix doesn't take all day.
+const most_drops = 800
+const fewest_drops = 25
+
+const most_nudges = 24
+
+// Going a little too far finds more room than stopping at the neighbors' faces.
+const overshoot = 1.3
+
+pub data Pour { slab: Slab, unplaced: List<LooseChip> }
+
+pub fn pour(chips: [LooseChip], far_corner: Point, seed: Int) -> Pour {
+  // Each chip is either in the slab or left over, and keeps its kind.
+  claim every kind: Size {
+    result.placed_of(kind) + result.unplaced_of(kind) == chips.count(chip => chip.kind == kind)
+  }
+
+  var slab = Slab(far_corner, cell_size(far_corner, chips.size)), unplaced = List<LooseChip>()
+  var rng = random.stream(seed, 0), drops = most_drops
+  for loose in chips {
+    if find_room(slab, loose, drops, edit rng) is some(center) {
+      if slab.place(Chip(loose.kind, loose.stone, center)) {
+        drops = most_drops
+        continue
+      }
+    }
+
+    unplaced.push(loose)
+    drops = max(drops / 2, fewest_drops)
+  }
+
+  Pour { slab, unplaced }
+}
+
+pub fn Pour.placed_of(self, kind: Size) -> Size { @slab.chips.count(chip => chip.kind == kind) }
+pub fn Pour.unplaced_of(self, kind: Size) -> Size { @unplaced.count(chip => chip.kind == kind) }
+
+// This gives the slab about one cell for every four chips.
+fn cell_size(far_corner: Point, chip_count: Size) -> Int {
+  volume_each = F64(far_corner.x * far_corner.y * far_corner.z) / F64(chip_count + 1)
+  rounded((4.0 * volume_each).cbrt()) + 1
+}
+
+fn find_room(slab: Slab, loose: LooseChip, drops: Int, edit rng: Rng) -> Point? {
+  allowed = try slab.bounds.room_for(loose.stone.bounds)
+  for _ in 0..drops {
+    start = Point {
+      x: rng.between(allowed.low.x, allowed.high.x),
+      y: rng.between(allowed.low.y, allowed.high.y),
+      z: rng.between(allowed.low.z, allowed.high.z),
+    }
+
+    if slab.chip_at(start) is not none { continue }
+    if nudge(slab, loose, start, allowed) is some(center) { return center }
+  }
+
+  none
+}
+
+// Lets the neighbors push the chip until it's clear of them all. Returns none if it gets wedged.
+fn nudge(slab: Slab, loose: LooseChip, start: Point, allowed: Bounds) -> Point? {
+  var center = start, last_strain = F64.infinity()
+  for _ in 0..most_nudges {
+    chip = Chip(loose.kind, loose.stone, center)
+    var push = Vec3<F64>.zero(), strain = 0.0
+    for index in slab.chips_near(chip.bounds) {
+      escape = chip.escape_from(slab.chips[index]) else continue
+      push += escape * overshoot
+      strain += escape.length_squared()
+    }
+
+    if strain == 0.0 { return center }
+    if strain > 0.95 * last_strain { return none }
+    last_strain = strain
+    center = allowed.nearest(
+      center.x + rounded(push.x),
+      center.y + rounded(push.y),
+      center.z + rounded(push.z),
+    )
+  }
+
+  none
+}
+
+fn rounded(length: F64) -> Int { length.round().to_int() else panic("a length is finite") }
