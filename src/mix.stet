@@ -53,7 +53,7 @@ pub fn measure(recipe: Recipe, limit: Size = max_chips) -> List<LooseChip> {
     first = chips.size
     loop {
       next = if chips.size - first < stones_per_kind {
-        broken = break_stone(kind, edit rng)
+        broken = break_stone(kind, recipe.thickness.units, edit rng)
         LooseChip { kind: index, stone: Frozen.of(broken.stone), volume: broken.volume }
       } else {
         chips[chips.size - stones_per_kind]
@@ -70,7 +70,17 @@ pub fn measure(recipe: Recipe, limit: Size = max_chips) -> List<LooseChip> {
   chips
 }
 
-fn break_stone(kind: Kind, edit rng: random.Rng) -> BrokenStone {
-  width = rng.between(kind.smallest.units, kind.largest.units)
-  kind.shape.break_stone(F64(width), edit rng)
+// A chip that would stand taller than the slab gets this many chances to lie flatter. If it's still
+// too tall, it stays in the mix, to be reported as unplaced.
+const chances_to_fit = 12
+
+fn break_stone(kind: Kind, max_height: Int, edit rng: random.Rng) -> BrokenStone {
+  width = F64(rng.between(kind.smallest.units, kind.largest.units))
+  var broken = kind.shape.break_stone(width, edit rng)
+  for _ in 0..chances_to_fit {
+    if broken.stone.bounds.high.z - broken.stone.bounds.low.z <= max_height { break }
+    broken = kind.shape.break_stone(width, edit rng)
+  }
+
+  broken
 }

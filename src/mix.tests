@@ -37,3 +37,8 @@ test "a mix with too many chips is refused" {
   expect measure(recipe, count).size == count
   expect measure(recipe, count - 1) fails TooManyChips {}
 }
+
+test "chips lie flat enough for a slab that's thicker than their size" {
+  recipe = Recipe { ..sample("chips rust 6-9 chunk 1"), thickness: 14, tile: 100 }
+  expect measure(recipe).all(chip => chip.stone.bounds.high.z - chip.stone.bounds.low.z <= 1400)
+}

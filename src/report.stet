@@ -1,0 +1,39 @@
+// The report that the command prints.
+import unicode { Align }
+import ./mix
+import ./pour { Pour }
+import ./recipe { Kind, Millimeters, Recipe, mm }
+
+pub fn describe_pour(recipe: Recipe, pour: Pour) -> Text {
+  side = mm(Millimeters.units(pour.slab.bounds.high.x))
+  var rows: List<List<Text>> = [["Chips", "Size", "Shape", "Mixed", "Placed", "Unplaced"]]
+  for index, kind in recipe.kinds {
+    (placed, unplaced) = (pour.placed_of(index), pour.unplaced_of(index))
+    rows.push(
+      [recipe.materials[kind.material].name, describe_size(kind), kind.shape.name]
+        + [placed + unplaced, placed, unplaced].map(count => count.with_commas())
+    )
+  }
+
+  "Slab: {side} x {side} x {mm(recipe.thickness)} mm, seed {recipe.seed}\n\n"
+    + table_of(rows, labels: 3)
+    + "\n{describe_unplaced(recipe, pour)}\n"
+}
+
+fn describe_size(kind: Kind) -> Text {
+  if kind.smallest == kind.largest { return "{mm(kind.smallest)} mm" }
+  "{mm(kind.smallest)}-{mm(kind.largest)} mm"
+}
+
+pub fn describe_unplaced(recipe: Recipe, pour: Pour) -> Text {
+  if pour.unplaced.is_empty() { return "Every chip was placed." }
+  lost = 100.0 * pour.unplaced.sum(chip => chip.volume) / mix.slab_volume(recipe)
+  "{pour.unplaced.size.with_noun("chip", "chips")} couldn't be placed, so cement fills {lost.to_fixed(1)}% more of the slab than the recipe says."
+}
+
+// The first `labels` columns are words, and the rest are numbers.
+fn table_of(rows: [List<Text>], labels: Size) -> Text {
+  alignments =
+    List.filled_by(rows[0].size, column => if column < labels { Align.left } else { Align.right })
+  unicode.format_table(rows, alignments)
+}
