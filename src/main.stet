@@ -1,19 +1,24 @@
-// terrazzo RECIPE
+// terrazzo RECIPE --out FOLDER
 //
-// Reads a recipe, pours a slab from it and prints a report.
+// Reads a recipe, pours a slab from it, saves a tile for each depth and prints a report.
 import cli
 import io
 import system
-import ./mix
+import ./mix { LooseChip }
+import ./paint
 import ./pour
-import ./recipe { Recipe }
+import ./recipe { Recipe, mm }
 import ./recipe_file
 import ./report
+import ./tile { Exposure, Window }
 
 // Shows the terrazzo floor that a recipe would produce.
-data Options { recipe: cli.File }
+data Options {
+  recipe: cli.File,
+  out: cli.File,  // the folder for the pictures, which is made if it's missing
+}
 
-Options is cli.Cli { recipe as "RECIPE" }
+Options is cli.Cli { recipe as "RECIPE", out as "-o --out FOLDER" }
 
 table Trouble  | exit_code: u8 {
   bad_recipe   | 1
@@ -41,10 +46,25 @@ fn run(options: Options) {
     fail Failure { trouble: :bad_recipe, message }
   }
 
-  poured = pour.pour(chips, mix.far_corner(recipe), recipe.seed)
-  io.with_stdout(print => print(report.describe_pour(recipe, poured))) catch e {
-    fail Failure { trouble: :write_failed, message: "the report is incomplete: {e}" }
+  publish(recipe, chips, options.out.path()) catch e {
+    fail Failure { trouble: :write_failed, message: "{e}" }
   }
+}
+
+fn publish(recipe: Recipe, chips: [LooseChip], folder: Path) {
+  io.make_folders(folder)  // This comes first, so that a bad name doesn't waste a long pour.
+  poured = pour.pour(chips, mix.far_corner(recipe), recipe.seed)
+  window = Window { margin: mix.margin(recipe), side: recipe.tile, pixels: recipe.pixels }
+
+  var exposures = List<Exposure>()
+  for depth in recipe.depths {
+    ground = tile.cut(poured.slab, window, depth)
+    io.save("{folder}/tile-{mm(depth)}mm.ppm", paint.ppm(ground, poured.slab, recipe))
+    exposures.push(ground.exposure(poured.slab, recipe))
+  }
+
+  parts = [report.describe_pour(recipe, poured), report.describe_exposures(recipe, exposures)]
+  io.with_stdout(print => print(parts.join("\n")))
 }
 
 fn main() -> u8 {

@@ -1,5 +1,5 @@
 // These tests run the real main on a simulated machine.
-import server/scenarios { CommandResult, run_command, start_command, write_file }
+import server/scenarios { CommandResult, read_file_bytes, run_command, start_command, write_file }
 
 const small_floor: Str = """
   cement white
@@ -19,7 +19,7 @@ fn with_tool(scene: fn()) {
   scenarios.run(main, autostart: false, files: [("floor", small_floor)], scene)
 }
 
-test "the report lists unplaced chips by kind" with scenarios {
+test "the report has unplaced chips by kind, and each color's pixels and share" with scenarios {
   report = """
     Slab: 40 x 40 x 7 mm, seed 1
 
@@ -30,38 +30,84 @@ test "the report lists unplaced chips by kind" with scenarios {
 
     3 chips couldn't be placed, so cement fills 15.0% more of the slab than the recipe says.
 
+    Pixels in a tile of 20 x 20 mm
+    Depth  cement  rust  coal  Total
+     0 mm   1,600     0     0  1,600
+     1 mm   1,346   131   123  1,600
+     3 mm     915   638    47  1,600
+
+    Visible share
+    Depth  cement   rust  coal
+     0 mm  100.0%   0.0%  0.0%
+     1 mm   84.1%   8.2%  7.7%
+     3 mm   57.2%  39.9%  2.9%
+
     """
 
   with_tool(() => {
-    expect run_command("floor") == CommandResult { stdout: report }
+    expect run_command("floor -o out") == CommandResult { stdout: report }
+  })
+}
+
+// Counts a picture's white, rust and coal pixels, as a person would tell them apart.
+fn count_colors(picture: [u8]) -> List<Int> {
+  pixels = picture.strip_prefix("P6\n40 40\n255\n") else panic("that isn't a PPM of 40 pixels")
+  var counts: List<Int> = [0, 0, 0]
+  for pixel in pixels.chunks(3) {
+    counts[if pixel[2] > 200 { 0 } else if pixel[0] > 120 { 1 } else { 2 }] += 1
+  }
+
+  counts
+}
+
+test "the report's counts are those of the saved tiles" with scenarios {
+  with_tool(() => {
+    rows = run_command("floor -o out").stdout.lines().map(line => line.words().list().join(" "))
+    for depth in ["0", "1", "3"] {
+      counts = count_colors(read_file_bytes("out/tile-{depth}mm.ppm") else panic("it wasn't saved"))
+      expect counts.sum() == 1600
+      expect rows.has("{depth} mm {counts.map(count => count.with_commas()).join(" ")} 1,600")
+    }
+  })
+}
+
+test "a depth's tile is the same whichever other depths are cut" with scenarios {
+  with_tool(() => {
+    write_file("other", small_floor.replace("depths 0 1 3", "depths 3 5"))
+    expect run_command("floor -o a").exit_code == 0 and run_command("other -o b").exit_code == 0
+    expect read_file_bytes("a/tile-3mm.ppm") is some(tile)
+      and read_file_bytes("b/tile-3mm.ppm") == tile
   })
 }
 
 test "each failure has its message and exit code" with scenarios {
   with_tool(() => {
-    expect run_command("x")
+    expect run_command("x -o out")
       == CommandResult { exit_code: 2, stderr: "terrazzo: \"x\": no such file or folder\n" }
 
     write_file("bad", "cement white\ntile wide")
-    expect run_command("bad") == CommandResult {
+    expect run_command("bad -o out") == CommandResult {
       exit_code: 1,
       stderr: "terrazzo: bad:2: `wide` has to be a number of millimeters, with at most two decimal places\n",
     }
 
     write_file("empty", "")
-    expect run_command("empty") == CommandResult {
+    expect run_command("empty -o out") == CommandResult {
       exit_code: 1,
       stderr: "terrazzo: empty: the recipe needs a line `cement COLOR`\n",
     }
 
-    expect run_command("").exit_code == 2
+    expect run_command("floor -o floor/out")
+      == CommandResult { exit_code: 3, stderr: "terrazzo: \"floor/out\": it isn't a folder\n" }
+
+    expect run_command("floor").exit_code == 2
     expect run_command("--help").stdout.contains("usage")
   })
 }
 
 test "a reader that goes away ends the tool with 141" with scenarios {
   with_tool(() => {
-    process = start_command("floor")
+    process = start_command("floor -o out")
     process.close_output()
     expect process.wait_for_exit(1m) == 141
   })

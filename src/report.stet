@@ -3,6 +3,7 @@ import unicode { Align }
 import ./mix
 import ./pour { Pour }
 import ./recipe { Kind, Millimeters, Recipe, mm }
+import ./tile { Exposure }
 
 pub fn describe_pour(recipe: Recipe, pour: Pour) -> Text {
   side = mm(Millimeters.units(pour.slab.bounds.high.x))
@@ -29,6 +30,27 @@ pub fn describe_unplaced(recipe: Recipe, pour: Pour) -> Text {
   if pour.unplaced.is_empty() { return "Every chip was placed." }
   lost = 100.0 * pour.unplaced.sum(chip => chip.volume) / mix.slab_volume(recipe)
   "{pour.unplaced.size.with_noun("chip", "chips")} couldn't be placed, so cement fills {lost.to_fixed(1)}% more of the slab than the recipe says."
+}
+
+pub fn describe_exposures(recipe: Recipe, exposures: [Exposure]) -> Text {
+  heading = ["Depth"] + recipe.materials.map(material => material.name)
+  var shares: List<List<Text>> = [heading], counts: List<List<Text>> = [heading + ["Total"]]
+  for exposure in exposures {
+    depth = "{mm(exposure.depth)} mm"
+    shares.push([depth] + percentages(exposure).map(share => "{share}%"))
+    counts.push([depth] + (exposure.counts + [exposure.total]).map(count => count.with_commas()))
+  }
+
+  "Pixels in a tile of {mm(recipe.tile)} x {mm(recipe.tile)} mm\n{table_of(counts, labels: 0)}\n"
+    + "Visible share\n{table_of(shares, labels: 0)}"
+}
+
+pub type Tenths = Decimal(1)
+
+// These are rounded so that they still add up to 100.
+pub fn percentages(exposure: Exposure) -> List<Tenths> {
+  Tenths(100).split_by_weights(exposure.counts.map(count => Int(count)))
+    else panic("a tile has pixels")
 }
 
 // The first `labels` columns are words, and the rest are numbers.

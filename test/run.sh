@@ -19,15 +19,15 @@ expect_text() {
 }
 
 printf 'cement ivory\ncolor rust #b5482f\nchips rust 6-9 chunk 1\nfill 30\n' > floor
-expect_exit 0 "$PROGRAM" floor
+expect_exit 0 "$PROGRAM" floor --out tiles
 expect_text out 'Every chip was placed.'
 
 # This would take billions of chips.
 printf 'cement ivory\ncolor rust #b5482f\nchips rust 0.5 chunk 1\ntile 2000\n' > dust
-expect_exit 1 "$PROGRAM" dust
+expect_exit 1 "$PROGRAM" dust --out tiles
 expect_text err 'over 5,000,000 chips'
 
-expect_exit 2 "$PROGRAM" missing
+expect_exit 2 "$PROGRAM" missing --out tiles
 expect_text err 'no such file or folder'
 
 expect_exit 0 "$PROGRAM" --help
