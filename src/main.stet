@@ -7,10 +7,10 @@ import system
 import ./mix { LooseChip }
 import ./paint
 import ./pour
-import ./recipe { Recipe, mm }
+import ./recipe { Recipe }
 import ./recipe_file
 import ./report
-import ./tile { Exposure, Window }
+import ./survey
 
 // Shows the terrazzo floor that a recipe would produce.
 data Options {
@@ -52,19 +52,16 @@ fn run(options: Options) {
 }
 
 fn publish(recipe: Recipe, chips: [LooseChip], folder: Path) {
+  // There's only one slab to cut.
+  claim pour.pour.calls.size <= 1
+
   io.make_folders(folder)  // This comes first, so that a bad name doesn't waste a long pour.
   poured = pour.pour(chips, mix.far_corner(recipe), recipe.seed)
-  window = Window { margin: mix.margin(recipe), side: recipe.tile, pixels: recipe.pixels }
+  found = survey.survey(recipe, poured.slab, tile => {
+    io.save("{folder}/{report.tile_name(tile.depth)}", paint.ppm(tile, poured.slab, recipe))
+  })
 
-  var exposures = List<Exposure>()
-  for depth in recipe.depths {
-    ground = tile.cut(poured.slab, window, depth)
-    io.save("{folder}/tile-{mm(depth)}mm.ppm", paint.ppm(ground, poured.slab, recipe))
-    exposures.push(ground.exposure(poured.slab, recipe))
-  }
-
-  parts = [report.describe_pour(recipe, poured), report.describe_exposures(recipe, exposures)]
-  io.with_stdout(print => print(parts.join("\n")))
+  io.with_stdout(print => print(report.describe(recipe, poured, found)))
 }
 
 fn main() -> u8 {

@@ -13,13 +13,15 @@ const small_floor: Str = """
   tile 20
   pixels 40
   depths 0 1 3
+  look cement 80
+  look coal 5
   """
 
 fn with_tool(scene: fn()) {
   scenarios.run(main, autostart: false, files: [("floor", small_floor)], scene)
 }
 
-test "the report has unplaced chips by kind, and each color's pixels and share" with scenarios {
+test "the report has unplaced chips, pixels, shares and a recommended depth" with scenarios {
   report = """
     Slab: 40 x 40 x 7 mm, seed 1
 
@@ -37,10 +39,13 @@ test "the report has unplaced chips by kind, and each color's pixels and share" 
      3 mm     915   638    47  1,600
 
     Visible share
-    Depth  cement   rust  coal
-     0 mm  100.0%   0.0%  0.0%
-     1 mm   84.1%   8.2%  7.7%
-     3 mm   57.2%  39.9%  2.9%
+    Depth  cement   rust  coal  Points off
+     0 mm  100.0%   0.0%  0.0%       25.00
+     1 mm   84.1%   8.2%  7.7%        6.81
+     3 mm   57.2%  39.9%  2.9%       24.88
+
+    Requested look: cement 80%, coal 5%
+    Recommended depth: 1 mm, in tile-1mm.ppm
 
     """
 

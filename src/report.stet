@@ -1,11 +1,21 @@
 // The report that the command prints.
 import unicode { Align }
+import ./look
 import ./mix
 import ./pour { Pour }
-import ./recipe { Kind, Millimeters, Recipe, mm }
+import ./recipe { Depth, Kind, Millimeters, Recipe, mm }
+import ./survey { Survey }
 import ./tile { Exposure }
 
-pub fn describe_pour(recipe: Recipe, pour: Pour) -> Text {
+pub fn describe(recipe: Recipe, pour: Pour, survey: Survey) -> Text {
+  best = survey.exposures[survey.recommended]
+  "{describe_pour(recipe, pour)}\n{describe_exposures(recipe, survey.exposures)}\n"
+    + "{describe_look(recipe)}\nRecommended depth: {mm(best.depth)} mm, in {tile_name(best.depth)}\n"
+}
+
+pub fn tile_name(depth: Depth) -> Text { "tile-{mm(depth)}mm.ppm" }
+
+fn describe_pour(recipe: Recipe, pour: Pour) -> Text {
   side = mm(Millimeters.units(pour.slab.bounds.high.x))
   var rows: List<List<Text>> = [["Chips", "Size", "Shape", "Mixed", "Placed", "Unplaced"]]
   for index, kind in recipe.kinds {
@@ -32,17 +42,33 @@ pub fn describe_unplaced(recipe: Recipe, pour: Pour) -> Text {
   "{pour.unplaced.size.with_noun("chip", "chips")} couldn't be placed, so cement fills {lost.to_fixed(1)}% more of the slab than the recipe says."
 }
 
-pub fn describe_exposures(recipe: Recipe, exposures: [Exposure]) -> Text {
+fn describe_exposures(recipe: Recipe, exposures: [Exposure]) -> Text {
   heading = ["Depth"] + recipe.materials.map(material => material.name)
-  var shares: List<List<Text>> = [heading], counts: List<List<Text>> = [heading + ["Total"]]
+  var shares: List<List<Text>> = [heading + ["Points off"]]
+  var counts: List<List<Text>> = [heading + ["Total"]]
   for exposure in exposures {
     depth = "{mm(exposure.depth)} mm"
-    shares.push([depth] + percentages(exposure).map(share => "{share}%"))
+    off = look.points_off(exposure, look.wanted(recipe))
+    shares.push([depth] + percentages(exposure).map(share => "{share}%") + ["{off}"])
     counts.push([depth] + (exposure.counts + [exposure.total]).map(count => count.with_commas()))
   }
 
   "Pixels in a tile of {mm(recipe.tile)} x {mm(recipe.tile)} mm\n{table_of(counts, labels: 0)}\n"
     + "Visible share\n{table_of(shares, labels: 0)}"
+}
+
+pub fn describe_look(recipe: Recipe) -> Text {
+  shares = look.wanted(recipe).map(target => {
+    "{recipe.materials[target.material].name} {target.share.text().without_trailing_zeros()}%"
+  })
+
+  source = if recipe.look.is_empty() {
+    "No look was requested, so aiming for the mix itself"
+  } else {
+    "Requested look"
+  }
+
+  "{source}: {shares.join(", ")}"
 }
 
 pub type Tenths = Decimal(1)

@@ -1,0 +1,41 @@
+// Grinds one slab to each of the recipe's depths, and recommends one of them.
+import ./look { total_miss, wanted }
+import ./mix
+import ./recipe { Recipe }
+import ./slab { Slab }
+import ./tile { Exposure, Tile, Window, cut }
+
+// `recommended` is a position in `exposures`, which has one for each of the recipe's depths.
+pub data Survey { exposures: List<Exposure>, recommended: Size }
+
+pub fn window_of(recipe: Recipe) -> Window {
+  Window { margin: mix.margin(recipe), side: recipe.tile, pixels: recipe.pixels }
+}
+
+// Each tile is passed to `keep` and then dropped, since tiles can be large.
+pub fn survey<E>(recipe: Recipe, slab: Slab, keep: fn(Tile) fails E) -> Survey {
+  // Every depth's counts come from this slab.
+  claim if succeeds {
+    result.exposures.size == recipe.depths.size and every index, depth in recipe.depths {
+      result.exposures[index] == cut(slab, window_of(recipe), depth).exposure(slab, recipe)
+    }
+  }
+
+  // By those counts, no depth is nearer the look than the recommended one.
+  claim if succeeds {
+    result.recommended < result.exposures.size and every other in result.exposures {
+      total_miss(result.exposures[result.recommended], wanted(recipe))
+        <= total_miss(other, wanted(recipe))
+    }
+  }
+
+  var exposures = List<Exposure>()
+  for depth in recipe.depths {
+    tile = cut(slab, window_of(recipe), depth)
+    keep(tile)
+    exposures.push(tile.exposure(slab, recipe))
+  }
+
+  recommended = look.nearest(exposures, wanted(recipe))
+  Survey { exposures, recommended }
+}
