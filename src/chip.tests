@@ -1,3 +1,4 @@
+import ./geometry { rounded }
 import ./helpers { at, diamond }
 
 test "a chip holds its center and corners, but not the corners of its box" {
@@ -33,8 +34,6 @@ test "a chip's escape takes it clear, by a short way" (x: i8, y: i8, z: i8) {
 
   step = escape else return
   expect step.length() < 110.0
-  move = at(nearest_int(step.x), nearest_int(step.y), nearest_int(step.z))
+  move = at(rounded(step.x), rounded(step.y), rounded(step.z))
   expect diamond(chip.center.plus(move), 60).is_clear_of(other)
 }
-
-fn nearest_int(number: F64) -> Int { number.round().to_int() else panic("it's finite") }

@@ -7,6 +7,9 @@ pub const units_per_mm = 100
 // This is a little over 2.6 meters each way, which keeps the sums in src/chip.stet within 32 bits.
 pub type Coordinate = Int where -262_144 <= it <= 262_144
 
+// Returns the nearest whole number of units.
+pub fn rounded(length: F64) -> Int { length.round().to_int() else panic("a length is finite") }
+
 pub data Point { x: Coordinate, y: Coordinate, z: Coordinate }
 
 pub const origin = Point { x: 0, y: 0, z: 0 }

@@ -1,7 +1,7 @@
 // Measures out the chips for a slab, before any of them is placed.
 import random
 import ./chip { Stone }
-import ./geometry { Coordinate, Point, units_per_mm }
+import ./geometry { Coordinate, Point, rounded, units_per_mm }
 import ./recipe { Kind, Recipe }
 import ./shapes { BrokenStone }
 
@@ -13,7 +13,7 @@ pub fn margin(recipe: Recipe) -> Coordinate {
     longest = max(longest, F64(kind.largest.units) * kind.shape.length)
   }
 
-  (longest.round().to_int() else panic("sizes are finite")).round_up(units_per_mm)
+  rounded(longest).round_up(units_per_mm)
 }
 
 // The slab runs from the origin to this point.

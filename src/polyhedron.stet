@@ -8,6 +8,10 @@ pub data Plane { normal: Vec3<F64>, distance: F64 }
 // The corners of a flat, convex shape, in order around it. It's empty if nothing is left.
 pub type Polygon = List<Vec3<F64>>
 
+pub fn Plane.cuts(self, polygon: [Vec3<F64>]) -> Bool {
+  polygon.any(corner => corner.dot(@normal) > @distance)
+}
+
 pub fn Plane.clip(self, polygon: [Vec3<F64>]) -> Polygon {
   var kept = Polygon()
   for index, from in polygon {

@@ -3,7 +3,7 @@
 import random { Rng }
 import vectors { Vec3 }
 import ./chip { Chip }
-import ./geometry { Bounds, Point }
+import ./geometry { Bounds, Point, rounded }
 import ./mix { LooseChip }
 import ./slab { Slab }
 
@@ -91,5 +91,3 @@ fn nudge(slab: Slab, loose: LooseChip, start: Point, allowed: Bounds) -> Point? 
 
   none
 }
-
-fn rounded(length: F64) -> Int { length.round().to_int() else panic("a length is finite") }
