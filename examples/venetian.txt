@@ -22,6 +22,6 @@ fill 56%
 thickness 25
 depths 0.5 1 2 3 5 8
 
-# The client wants a quiet floor, with some red in it.
-look cement 55%
+# The client wants a full floor, with some red in it.
+look cement 38%
 look rosso  7%

@@ -1,6 +1,7 @@
 // terrazzo RECIPE --out FOLDER
 //
-// Reads a recipe, pours a slab from it, saves a tile for each depth and prints a report.
+// Reads a recipe, pours a slab from it, saves a tile for each depth and a sheet of them all, and
+// prints a report.
 import cli
 import io
 import system
@@ -10,6 +11,7 @@ import ./pour
 import ./recipe { Recipe }
 import ./recipe_file
 import ./report
+import ./sheet
 import ./survey
 
 // Shows the terrazzo floor that a recipe would produce.
@@ -61,6 +63,7 @@ fn publish(recipe: Recipe, chips: [LooseChip], folder: Path) {
     io.save("{folder}/{report.tile_name(tile.depth)}", paint.ppm(tile, poured.slab, recipe))
   })
 
+  io.save("{folder}/sheet.svg", sheet.svg(recipe, poured, found))
   io.with_stdout(print => print(report.describe(recipe, poured, found)))
 }
 

@@ -79,6 +79,7 @@ fn apply(edit draft: Recipe, setting: Setting, values: [Str]) {
   match (setting, values) {
     (:cement, [color]) => draft.materials[cement].color = read_color(color)
     (:color, [name, color]) => {
+      if not name.char_list().all(is_printable) { fail misfit(name, "a name that can be printed") }
       if draft.materials.any(material => material.name == name) {
         fail Mistake { message: "the name `{name}` is already in use" }
       }
@@ -143,6 +144,11 @@ fn missing(setting: Setting) -> Mistake {
 
 fn misfit(word: Str, expected: Str) -> Mistake {
   Mistake { message: "`{word}` has to be {expected}" }
+}
+
+// Names go to the terminal and into SVG, which doesn't allow the last two.
+fn is_printable(char: Char) -> Bool {
+  not char.is_unsafe_to_print() and char is not '\u{fffe}' | '\u{ffff}'
 }
 
 fn find_material(draft: Recipe, name: Str) -> Size {

@@ -63,6 +63,8 @@ test "a mistake on a line is reported with its number" {
     ("cement gray", "`cement` is given twice"),
     ("color cement gray", "the name `cement` is already in use"),
     ("color rust gray", "the name `rust` is already in use"),
+    ("color a\u{1b}b gray", "`a\u{1b}b` has to be a name that can be printed"),
+    ("color a\u{ffff} gray", "`a\u{ffff}` has to be a name that can be printed"),
     ("color jade #12", "`#12` has to be a color"),
     ("color jade transparent", "`transparent` has to be an opaque color"),
     ("chips jade 3 chunk 1", "`jade` needs a `color` line above this one"),

@@ -1,0 +1,126 @@
+// Draws every depth side by side, as one SVG picture to show a client.
+import colors { Color }
+import markup
+import ./geometry { Bounds, Point }
+import ./look
+import ./outline { outline }
+import ./paint
+import ./pour { Pour }
+import ./recipe { Depth, Recipe, cement, mm }
+import ./report
+import ./slab { Slab }
+import ./survey { Survey, window_of }
+import ./tile { Exposure }
+
+// The layout, in the picture's own pixels.
+const tile_side = 400
+const gap = 40
+const heading_height = 130
+const caption_height = 76
+const line_height = 21
+
+pub fn svg(recipe: Recipe, pour: Pour, survey: Survey) -> Text {
+  count = survey.exposures.size
+  columns = if count <= 4 { 2 } else { 3 }
+  panel_height = tile_side + caption_height + line_height * recipe.materials.size + gap / 2
+  width = gap + columns * (tile_side + gap)
+  height = heading_height + count.ceil_div(columns) * panel_height + gap / 2
+
+  var panels = List<Html>()
+  for index, exposure in survey.exposures {
+    x = gap + index % columns * (tile_side + gap)
+    y = heading_height + index / columns * panel_height
+    floor = draw_floor(recipe, pour.slab, exposure.depth)
+    caption = draw_caption(recipe, exposure, index == survey.recommended)
+    panels.push("<g transform=\"translate({x} {y})\">\n{floor}{caption}</g>\n")
+  }
+
+  side = mm(recipe.tile)
+  best = mm(survey.exposures[survey.recommended].depth)
+  picture: Html = """
+    <svg xmlns="http://www.w3.org/2000/svg" width="{width}" height="{height}" viewBox="0 0 {width} {height}" font-family="Helvetica, Arial, sans-serif" font-size="14" fill="#2e2b28">
+    <rect width="{width}" height="{height}" fill="#ffffff"/>
+    <text x="{gap}" y="56" font-size="28">Grind this mix to {best} mm</text>
+    <text x="{gap}" y="82" fill="#6b655e">Each tile is the same {side} × {side} mm of one slab, ground to a different depth. Green ticks mark the shares to aim for.</text>
+    <text x="{gap}" y="102" fill="#6b655e">{report.describe_unplaced(recipe, pour)}</text>
+    {panels}</svg>
+
+    """
+
+  picture.text()
+}
+
+// The inner picture uses the slab's own coordinates, and hides what's outside the tile.
+fn draw_floor(recipe: Recipe, slab: Slab, depth: Depth) -> Html {
+  (start, side, z) = (window_of(recipe).margin, recipe.tile.units, depth.units)
+  seen = Bounds {
+    low: Point { x: start, y: start, z },
+    high: Point { x: start + side, y: start + side, z },
+  }
+
+  var chips = List<Html>()
+  for index, chip in slab.chips {
+    if not chip.bounds.meets(seen) { continue }
+    corners = outline(chip, z)
+    if corners.is_empty() { continue }
+    points = corners.map(((x, y)) => "{x},{y}").join(" ")
+    chips.push(
+      "<polygon points=\"{points}\" fill=\"{hex(paint.chip_color(recipe, slab, index))}\"/>\n"
+    )
+  }
+
+  """
+    <svg width="{tile_side}" height="{tile_side}" viewBox="{start} {start} {side} {side}">
+    <rect x="{start}" y="{start}" width="{side}" height="{side}" fill="{hex(recipe.materials[cement].color)}"/>
+    {chips}</svg>
+    <rect width="{tile_side}" height="{tile_side}" fill="none" stroke="#cfcac2"/>
+
+    """
+}
+
+fn draw_caption(recipe: Recipe, exposure: Exposure, is_recommended: Bool) -> Html {
+  off = look.points_off(exposure, look.wanted(recipe))
+  mark: Html = if is_recommended {
+    """
+      <rect x="-7" y="-7" width="{tile_side + 14}" height="{tile_side + 14}" fill="none" stroke="#1f6f54" stroke-width="4"/>
+      <text x="{tile_side / 2}" y="{tile_side + 33}" text-anchor="middle" font-weight="bold" fill="#1f6f54">Recommended</text>
+      """
+  } else {
+    ""
+  }
+
+  """
+    <text y="{tile_side + 33}" font-size="20" font-weight="bold">{mm(exposure.depth)} mm</text>
+    <text x="{tile_side}" y="{tile_side + 33}" text-anchor="end" fill="#6b655e">{off.text()} points off</text>
+    {mark}{draw_shares(recipe, exposure)}
+    """
+}
+
+// Each material has a bar as long as its share, and a tick where the look wants that bar to end.
+fn draw_shares(recipe: Recipe, exposure: Exposure) -> List<Html> {
+  bar_start = 170
+  bar_length = F64(tile_side - bar_start)
+
+  var rows = List<Html>()
+  for index, share in report.percentages(exposure) {
+    material = recipe.materials[index]
+    y = tile_side + caption_height - 14 + index * line_height
+    length = bar_length * F64(exposure.counts[index]) / F64(exposure.total)
+    rows.push("""
+      <text y="{y}">{material.name}</text>
+      <text x="{bar_start - 10}" y="{y}" text-anchor="end">{share.text()}%</text>
+      <rect x="{bar_start}" y="{y - 12}" width="{length.to_fixed(1)}" height="14" fill="{hex(material.color)}" stroke="#a9a39a" stroke-width="0.5"/>
+
+      """)
+
+    target = look.wanted(recipe).first_where(each => each.material == index) else continue
+    tick = F64(bar_start) + bar_length * F64(target.share.units) / 10_000.0
+    rows.push(
+      "<rect x=\"{(tick - 1.0).to_fixed(1)}\" y=\"{y - 15}\" width=\"2\" height=\"20\" fill=\"#1f6f54\"/>\n"
+    )
+  }
+
+  rows
+}
+
+fn hex(color: Color) -> Text { "#{Int(color.rgba >> 8).hex(6)}" }
