@@ -30,7 +30,7 @@ test "the report has unplaced chips, pixels, shares and a recommended depth" wit
     coal   2 mm    flake    420     420         0
     rust   9 mm    block      3       0         3
 
-    3 chips couldn't be placed, so cement fills 15.0% more of the slab than the recipe says.
+    3 chips couldn't be placed, which would have filled 15.0% of the slab.
 
     Pixels in a tile of 20 x 20 mm
     Depth  cement  rust  coal  Total
@@ -51,6 +51,14 @@ test "the report has unplaced chips, pixels, shares and a recommended depth" wit
 
   with_tool(() => {
     expect run_command("floor -o out") == CommandResult { stdout: report }
+  })
+}
+
+test "a kind that rounds to no chips is pointed out" with scenarios {
+  with_tool(() => {
+    write_file("trace", "{small_floor}\nchips coal 6 block 0.01")
+    expect run_command("trace -o out").stdout
+      .contains("\nIn a slab this small, the share of coal 6 mm is less than one chip.\n")
   })
 }
 

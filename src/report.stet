@@ -18,17 +18,25 @@ pub fn tile_name(depth: Depth) -> Text { "tile-{mm(depth)}mm.ppm" }
 fn describe_pour(recipe: Recipe, pour: Pour) -> Text {
   side = mm(Millimeters.units(pour.slab.bounds.high.x))
   var rows: List<List<Text>> = [["Chips", "Size", "Shape", "Mixed", "Placed", "Unplaced"]]
+  var warnings = ""
   for index, kind in recipe.kinds {
+    name = recipe.materials[kind.material].name
     (placed, unplaced) = (pour.placed_of(index), pour.unplaced_of(index))
+    if placed + unplaced == 0 and recipe.fill > 0 {
+      warnings.add(
+        "In a slab this small, the share of {name} {describe_size(kind)} is less than one chip.\n"
+      )
+    }
+
     rows.push(
-      [recipe.materials[kind.material].name, describe_size(kind), kind.shape.name]
+      [name, describe_size(kind), kind.shape.name]
         + [placed + unplaced, placed, unplaced].map(count => count.with_commas())
     )
   }
 
   "Slab: {side} x {side} x {mm(recipe.thickness)} mm, seed {recipe.seed}\n\n"
     + table_of(rows, labels: 3)
-    + "\n{describe_unplaced(recipe, pour)}\n"
+    + "\n{describe_unplaced(recipe, pour)}\n{warnings}"
 }
 
 fn describe_size(kind: Kind) -> Text {
@@ -38,8 +46,10 @@ fn describe_size(kind: Kind) -> Text {
 
 pub fn describe_unplaced(recipe: Recipe, pour: Pour) -> Text {
   if pour.unplaced.is_empty() { return "Every chip was placed." }
+  count = pour.unplaced.size.with_commas()
+  noun = if pour.unplaced.size == 1 { "chip" } else { "chips" }
   lost = 100.0 * pour.unplaced.sum(chip => chip.volume) / mix.slab_volume(recipe)
-  "{pour.unplaced.size.with_noun("chip", "chips")} couldn't be placed, so cement fills {lost.to_fixed(1)}% more of the slab than the recipe says."
+  "{count} {noun} couldn't be placed, which would have filled {lost.to_fixed(1)}% of the slab."
 }
 
 fn describe_exposures(recipe: Recipe, exposures: [Exposure]) -> Text {

@@ -16,8 +16,7 @@ test "each depth has a panel, and only the recommended one is marked" {
 }
 
 test "the sheet owns up to chips that are missing from it" {
-  expect sheet_for(small_recipe("chips rust 9 block 1\nthickness 4"))
-    .contains("be placed, so cement")
+  expect sheet_for(small_recipe("chips rust 9 block 1\nthickness 4")).contains("be placed, which")
 }
 
 test "a name can't add markup" {
