@@ -21,6 +21,21 @@ expect_text() {
 printf 'cement ivory\ncolor rust #b5482f\nchips rust 6-9 chunk 1\nfill 30\n' > floor
 expect_exit 0 "$PROGRAM" floor --out tiles
 expect_text out 'Every chip was placed.'
+expect_text out 'Recommended depth: '
+expect_text tiles/sheet.svg '<polygon '
+[ "$(wc -c < tiles/tile-3mm.ppm)" -eq 3000017 ]
+
+# The same recipe gives the same report and pictures.
+mv out first_report
+expect_exit 0 "$PROGRAM" floor --out again
+diff first_report out
+diff -r tiles again
+
+# The smallest slab, overfilled.
+printf 'cement ivory\ncolor rust red\nchips rust 0.5 flake 1\nfill 100\n' > least
+printf 'tile 1\nthickness 1\npixels 1\ndepths 0 0.99\n' >> least
+expect_exit 0 "$PROGRAM" least --out least_tiles
+expect_text out "couldn't be placed"
 
 # This would take billions of chips.
 printf 'cement ivory\ncolor rust #b5482f\nchips rust 0.5 chunk 1\ntile 2000\n' > dust

@@ -1,0 +1,14 @@
+#!/bin/sh
+# Packs nearly as many chips as the program allows, which takes minutes. Set PROGRAM to the built
+# program's full path.
+set -eu
+
+folder=$(mktemp -d)
+trap 'rm -r "$folder"' EXIT
+cd "$folder"
+
+printf 'cement ivory\ncolor rust red\nchips rust 1-2 chunk 1\nfill 19\ntile 2000\ndepths 2\n' > floor
+"$PROGRAM" floor --out tiles > report
+cat report
+grep -q 'chunk  4,[0-9]*,' report
+grep -q 'Every chip was placed.' report
