@@ -14,3 +14,23 @@
 4. The pixel counts for cement and chips add up to the whole tile, and are the counts of that tile.
 5. The recommended depth is chosen from those counts, and no other depth is nearer the look.
 6. The same recipe always gives the same floor.
+
+## Other rules that a user would notice
+- The slab is wider than the tile by about one chip's length on each side, so that the tile's edges
+  look like its middle. The numbers of chips in the report are for the whole slab.
+- No chip stands above the surface, so a depth of 0 is nearly all cement, and small chips show first.
+- Large chips are placed first. Flakes and shards lie nearly flat, and a chip that would stand taller
+  than the slab is laid flatter if it can be.
+- Each kind gets its share of the volume to the nearest chip. The report says if that's none.
+- Kinds that have the same color name are one color in the counts and the look.
+- A look may leave colors out, and they then don't count. Its shares can't add up to over 100%.
+- Depths are sorted, and a repeat is cut once. One that goes through the slab is refused, unless it's
+  one of the usual depths of a recipe with no `depths` line, which is just left out.
+- Printed shares are rounded so that they add up to 100%. The recommendation uses the exact counts.
+- In the pictures, each chip is a little lighter or darker than its color, and a PPM tile has grain.
+  The counts go by what's at each pixel, and not by its shade.
+- A run replaces `sheet.svg` and its own depths' tiles. It leaves other files in the folder alone,
+  including an earlier run's tiles of other depths.
+- SPEC.md gives no limits. Those on lengths keep the geometry exact. Those of 10,000 pixels a side
+  and 5,000,000 chips each keep a run to about a gigabyte of memory.
+- In a recipe, a comment is a line that starts with `#`, or what follows a `#` that stands by itself.
