@@ -56,7 +56,6 @@ pub fn Grid.cells_in(self, bounds: Bounds) -> List<Size> {
       invariant @lists(cells, only(row), columns.before(column), layers)
 
       for layer in layers.start..layers.end {
-        invariant @lists(cells, rows.before(row), columns, layers)
         invariant @lists(cells, only(row), columns.before(column), layers)
         invariant @lists(cells, only(row), only(column), layers.before(layer))
 
