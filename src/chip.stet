@@ -3,10 +3,9 @@
 // Every face of every stone is square to one of a fixed set of axes, so a stone is described by how
 // far it reaches along each of them. Two chips are apart if there's a gap between them along any
 // axis, and the axis along which they overlap least is the shortest way to pull them apart.
-import arrays
 import math { pi }
 import vectors { Vec3, vec3 }
-import ./geometry { Bounds, Point }
+import ./geometry { Bounds, Point, rounded }
 
 // More axes let chips lie closer together, and take longer to compare.
 pub const axis_count = 128
@@ -24,14 +23,19 @@ fn spiral(axis: Int) -> Vec3<F64> {
   vec3(radius * turn.cos(), radius * turn.sin(), z)
 }
 
-fn axis_part(part: F64) -> AxisPart {
-  i32((part * F64(axis_length)).round().to_int() else panic("a unit vector is finite"))
+fn axis_parts(direction: Vec3<F64>) -> [AxisPart; axis_count] {
+  var parts: [AxisPart; axis_count] = [0; axis_count]
+  for axis, edit part in parts {
+    part = i32(rounded(spiral(axis).dot(direction) * F64(axis_length)))
+  }
+
+  parts
 }
 
 // Each part has its own array, so that loops over the axes use vector instructions.
-const axis_x: [AxisPart; axis_count] = arrays.filled_by(axis => axis_part(spiral(axis).x))
-const axis_y: [AxisPart; axis_count] = arrays.filled_by(axis => axis_part(spiral(axis).y))
-const axis_z: [AxisPart; axis_count] = arrays.filled_by(axis => axis_part(spiral(axis).z))
+const axis_x: [AxisPart; axis_count] = axis_parts(vec3(1.0, 0.0, 0.0))
+const axis_y: [AxisPart; axis_count] = axis_parts(vec3(0.0, 1.0, 0.0))
+const axis_z: [AxisPart; axis_count] = axis_parts(vec3(0.0, 0.0, 1.0))
 
 pub type Axis = Int where 0 <= it < axis_count
 
@@ -59,14 +63,16 @@ pub fn Stone.around(corners: [Vec3<F64>]) -> Stone {
   x = extent(corners, vec3(1.0, 0.0, 0.0))
   y = extent(corners, vec3(0.0, 1.0, 0.0))
   z = extent(corners, vec3(0.0, 0.0, 1.0))
-  Stone {
-    bounds: Bounds {
-      low: Point { x: x.0, y: y.0, z: z.0 },
-      high: Point { x: x.1, y: y.1, z: z.1 },
-    },
-    low: arrays.filled_by(axis => i32(extent(corners, axis_vector(axis)).0)),
-    high: arrays.filled_by(axis => i32(extent(corners, axis_vector(axis)).1)),
+  bounds = Bounds { low: Point { x: x.0, y: y.0, z: z.0 }, high: Point { x: x.1, y: y.1, z: z.1 } }
+
+  var stone = Stone { bounds, low: [0; axis_count], high: [0; axis_count] }
+  for axis in 0..axis_count {
+    (low, high) = extent(corners, axis_vector(axis))
+    stone.low[axis] = i32(low)
+    stone.high[axis] = i32(high)
   }
+
+  stone
 }
 
 fn extent(corners: [Vec3<F64>], direction: Vec3<F64>) -> (Int, Int) {
