@@ -1,4 +1,5 @@
-// Solids, recipes and slabs that several modules' tests use.
+// Solids, recipes, slabs and colors that several modules' tests use.
+import colors { Color }
 import vectors { vec3 }
 import ./chip { Chip, Stone }
 import ./geometry { Point }
@@ -25,4 +26,13 @@ pub fn small_recipe(lines: Str) -> Recipe {
 
 pub fn poured(recipe: Recipe) -> Pour {
   pour.pour(mix.measure(recipe), mix.far_corner(recipe), recipe.seed)
+}
+
+pub fn read_color(name: Str) -> Color { colors.parse(name) else panic("that isn't a color") }
+
+// Whether red, green and blue are each within `most` of the base's.
+pub fn is_shade_of(shade: Color, base: Color, most: Int) -> Bool {
+  [(shade.red(), base.red()), (shade.green(), base.green()), (shade.blue(), base.blue())].all(
+    ((found, wanted)) => (Int(found) - Int(wanted)).abs() <= most
+  )
 }
