@@ -1,5 +1,9 @@
 // These tests run the real main on a simulated machine.
-import server/scenarios { CommandResult, read_file_bytes, run_command, start_command, write_file }
+import server/scenarios {
+  CommandResult, read_file, read_file_bytes, run_command, start_command, write_file,
+}
+import ./helpers { is_shade_of }
+import ./pictures { read_panels, read_ppm }
 
 const small_floor: Str = """
   cement white
@@ -80,6 +84,23 @@ test "the report's counts are those of the saved tiles" with scenarios {
       counts = count_colors(read_file_bytes("out/tile-{depth}mm.ppm") else panic("it wasn't saved"))
       expect counts.sum() == 1600
       expect rows.has("{depth} mm {counts.map(count => count.with_commas()).join(" ")} 1,600")
+    }
+  })
+}
+
+test "each panel of the saved sheet looks like the saved tile that its caption names"
+    with scenarios {
+  with_tool(() => {
+    expect run_command("floor -o out").exit_code == 0
+    panels = read_panels(read_file("out/sheet.svg") else panic("it wasn't saved"))
+    expect panels.size == 3
+    for index, depth in ["0", "1", "3"] {
+      expect panels[index].caption.any(tag => tag.text == "{depth} mm")
+      seen = panels[index].sample(40)
+      picture = read_file_bytes("out/tile-{depth}mm.ppm") else panic("it wasn't saved")
+      for pixel, color in read_ppm(picture, 40) {
+        expect seen[pixel].any(drawn => is_shade_of(color, drawn, 5))  // Only the PPM has grain.
+      }
     }
   })
 }

@@ -1,13 +1,7 @@
 import ./helpers { at, diamond, is_shade_of, poured, read_color, small_recipe }
+import ./pictures { read_ppm }
 import ./survey { window_of }
 import ./tile { Window, cut }
-
-// Reads a square PPM's pixels, a row at a time from the top left.
-fn read_ppm(picture: [u8], side: Int) -> List<Color> {
-  bytes = picture.strip_prefix("P6\n{side} {side}\n255\n") else panic("the header is wrong")
-  expect bytes.size == 3 * side * side
-  bytes.chunks(3).map(pixel => colors.rgb(pixel[0], pixel[1], pixel[2]))
-}
 
 test "a picture has each chip where it lies, and isn't turned or mirrored" {
   recipe = small_recipe("color jade #30a070\nchips jade 2 chunk 1\nchips rust 4 chunk 1")
