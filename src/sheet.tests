@@ -1,5 +1,6 @@
-import ./helpers { poured, small_recipe }
-import ./pictures { read_panels }
+import ./geometry { rounded }
+import ./helpers { at, diamond, poured, small_recipe }
+import ./pictures { Panel, numbers, read_panels, read_tags }
 import ./shapes { Shape }
 import ./survey { survey }
 import ./tile { cut }
@@ -38,6 +39,95 @@ test "each panel shows what its depth's tile does, pixel for pixel" {
 
     // Few pixels get the benefit of the doubt.
     expect seen.count(choices => choices.size > 1) < seen.size / 50
+  }
+}
+
+// Reads the line of a caption that starts with this name. Its bar and tick are measured on a scale
+// that runs from 0 at the start of the bar to 100 at the floor's right edge.
+fn Panel.line_for(self, name: Str) -> Text {
+  label = @caption.first_where(tag => tag.text == name) else panic("it has no line")
+  y = label.number("y")
+  var parts =
+    @caption.filter(tag => tag.name == "text" and tag.number("y") == y).map(tag => tag.text)
+  marks =
+    @caption.filter(tag => tag.name == "rect" and 0.0 < y - tag.number("y") < tag.number("height"))
+
+  start = marks[0].number("x")
+  scale = 100.0 / (@floor.number("width") - start)
+  parts.push("{marks[0].get("fill")} to {(marks[0].number("width") * scale).to_fixed(1)}")
+  for tick in marks[1..] {
+    middle = tick.number("x") + tick.number("width") / 2.0
+    parts.push("tick at {((middle - start) * scale).to_fixed(1)}")
+  }
+
+  parts.join(", ")
+}
+
+// At 2 and 4 mm, rust has 5 and 25 of the 100 pixels, and coal has 13 and 1.
+fn panels_of_two_chips(lines: Str) -> List<Panel> {
+  base = small_recipe("chips coal 4 block 1\nchips rust 4 block 3\ndepths 2 4\n{lines}")
+  recipe = Recipe { ..base, tile: 10, pixels: 10 }
+  var pour = poured(Recipe { ..recipe, fill: 0 })
+  expect pour.slab.place(diamond(at(850, 850, 400), 300, kind: 1))
+  expect pour.slab.place(diamond(at(1250, 1250, 200), 200, kind: 0))
+  read_panels(svg(recipe, pour, survey(recipe, pour.slab, _ => {})))
+}
+
+test "a caption has its own depth's shares as numbers and bars, and the look as ticks" {
+  panels = panels_of_two_chips("look coal 10\nlook cement 70")
+  expect ["cement", "rust", "coal"].map(name => panels[0].line_for(name)) == [
+    "cement, 82.0%, #ffffff to 82.0, tick at 70.0",
+    "rust, 5.0%, #b5482f to 5.0",
+    "coal, 13.0%, #222222 to 13.0, tick at 10.0",
+  ]
+
+  expect ["cement", "rust", "coal"].map(name => panels[1].line_for(name)) == [
+    "cement, 74.0%, #ffffff to 74.0, tick at 70.0",
+    "rust, 25.0%, #b5482f to 25.0",
+    "coal, 1.0%, #222222 to 1.0, tick at 10.0",
+  ]
+
+  expect panels[0].caption.any(tag => tag.text == "15.00 points off")
+  expect panels[1].caption.any(tag => tag.text == "13.00 points off")
+}
+
+test "with no look, the ticks are at each material's share of the mix" {
+  panel = panels_of_two_chips("fill 40")[1]
+  for (name, share) in [("cement", 60), ("rust", 30), ("coal", 10)] {
+    expect panel.line_for(name).ends_with("tick at {share}.0")
+  }
+}
+
+test "no panel hides another or runs off the sheet, however many depths and colors there are" {
+  depths = List.filled_by(each(1, 2, 4, 5, 7), depth => "{depth}")
+  more_colors = List.filled_by(each(0, 9), number => "color stone{number} red")
+  sheet = sheet_for(
+    small_recipe(
+      "chips rust 4 block 1\nfill 0\ndepths {depths.join(" ")}\n{more_colors.join("\n")}"
+    )
+  )
+
+  page = numbers(read_tags(sheet)[0].get("viewBox"))
+  areas = read_panels(sheet).map(panel => panel.area())
+  expect areas.size == depths.size
+  for index, area in areas {
+    expect flat_area(page[0], page[1], page[2], page[3]).encloses(area)
+    expect not areas[..index].any(earlier => earlier.meets(area))
+  }
+}
+
+// The part of the sheet that a panel covers, down to the last line of its caption.
+fn Panel.area(self) -> Bounds {
+  corner = numbers(@group.get("transform").trim_prefix("translate(").trim_suffix(")"))
+  var height = @floor.number("height")
+  for tag in @caption { height = max(height, tag.number("y") + tag.number("height")) }
+  flat_area(corner[0], corner[1], @floor.number("width"), height)
+}
+
+fn flat_area(x: F64, y: F64, width: F64, height: F64) -> Bounds {
+  Bounds {
+    low: at(rounded(x), rounded(y), 0),
+    high: at(rounded(x + width), rounded(y + height), 0),
   }
 }
 
