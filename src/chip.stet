@@ -95,6 +95,13 @@ pub type Chip {
   pub readonly center: Point,
   pub readonly bounds: Bounds,
 }
+  // A chip is the whole of its stone, since its box is the stone's own.
+  claim is_offset(@bounds.low, @center, @stone.bounds.low)
+  claim is_offset(@bounds.high, @center, @stone.bounds.high)
+
+spec fn is_offset(point: Point, from: Point, offset: Point) -> Bool {
+  point.x - from.x == offset.x and point.y - from.y == offset.y and point.z - from.z == offset.z
+}
 
 pub fn Chip.new(kind: Size, take stone: Frozen<Stone>, center: Point) -> Chip {
   bounds = stone.bounds.moved(center)

@@ -3,7 +3,7 @@
 import random { Rng }
 import vectors { Vec3 }
 import ./chip { Chip }
-import ./geometry { Bounds, Point, rounded }
+import ./geometry { Bounds, Point, origin, rounded }
 import ./mix { LooseChip }
 import ./slab { Slab }
 
@@ -24,6 +24,15 @@ pub fn pour(chips: [LooseChip], far_corner: Point, seed: Int) -> Pour {
   claim every kind: Size {
     result.placed_of(kind) + result.unplaced_of(kind) == chips.count(chip => chip.kind == kind)
   }
+
+  // They're the very stones that were measured out. None is swapped for one that fits more easily.
+  claim is_permutation(
+    result.slab.chips.map(chip => (chip.kind, chip.stone))
+      + result.unplaced.map(chip => (chip.kind, chip.stone)),
+    chips.map(chip => (chip.kind, chip.stone)),
+  )
+
+  claim result.slab.bounds == Bounds { low: origin, high: far_corner }
 
   var slab = Slab(far_corner, cell_size(far_corner, chips.size)), unplaced = List<LooseChip>()
   var rng = random.stream(seed, 0), drops = most_drops
