@@ -64,7 +64,7 @@ fn publish(recipe: Recipe, chips: [LooseChip], folder: Path) {
   })
 
   io.save("{folder}/sheet.svg", sheet.svg(recipe, poured, found))
-  io.with_stdout(print => print(report.describe(recipe, poured, found)))
+  io.with_stdout(print => print(report.describe(recipe, chips, poured, found)))
 }
 
 fn main() -> u8 {

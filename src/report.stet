@@ -1,28 +1,45 @@
 // The report that the command prints.
 import unicode { Align }
 import ./look
-import ./mix
+import ./mix { LooseChip }
 import ./pour { Pour }
 import ./recipe { Depth, Kind, Millimeters, Recipe, mm }
 import ./survey { Survey }
 import ./tile { Exposure }
 
-pub fn describe(recipe: Recipe, pour: Pour, survey: Survey) -> Text {
+// `mixed` is the chips that were measured out for the pour.
+pub fn describe(recipe: Recipe, mixed: [LooseChip], pour: Pour, survey: Survey) -> Text {
   best = survey.exposures[survey.recommended]
-  "{describe_pour(recipe, pour)}\n{describe_exposures(recipe, survey.exposures)}\n"
+  "{describe_pour(recipe, mixed, pour)}\n{describe_exposures(recipe, survey.exposures)}\n"
     + "{describe_look(recipe)}\nRecommended depth: {mm(best.depth)} mm, in {tile_name(best.depth)}\n"
 }
 
 pub fn tile_name(depth: Depth) -> Text { "tile-{mm(depth)}mm.ppm" }
 
-fn describe_pour(recipe: Recipe, pour: Pour) -> Text {
+// What became of one kind's chips.
+data Tally { mixed: Size, placed: Size, unplaced: Size }
+
+// The mix is counted apart from the pour, so that a chip which went missing would show.
+fn tally_of(kind: Size, mixed: [LooseChip], pour: Pour) -> Tally {
+  claim result.mixed == mixed.count(chip => chip.kind == kind)
+  claim result.placed == pour.slab.chips.count(chip => chip.kind == kind)
+  claim result.unplaced == pour.unplaced.count(chip => chip.kind == kind)
+
+  Tally {
+    mixed: mixed.count(chip => chip.kind == kind),
+    placed: pour.placed_of(kind),
+    unplaced: pour.unplaced_of(kind),
+  }
+}
+
+fn describe_pour(recipe: Recipe, mixed: [LooseChip], pour: Pour) -> Text {
   side = mm(Millimeters.units(pour.slab.bounds.high.x))
   var rows: List<List<Text>> = [["Chips", "Size", "Shape", "Mixed", "Placed", "Unplaced"]]
   var warnings = ""
   for index, kind in recipe.kinds {
     name = recipe.materials[kind.material].name
-    (placed, unplaced) = (pour.placed_of(index), pour.unplaced_of(index))
-    if placed + unplaced == 0 and recipe.fill > 0 {
+    tally = tally_of(index, mixed, pour)
+    if tally.mixed == 0 and recipe.fill > 0 {
       warnings.add(
         "In a slab this small, the share of {name} {describe_size(kind)} is less than one chip.\n"
       )
@@ -30,7 +47,7 @@ fn describe_pour(recipe: Recipe, pour: Pour) -> Text {
 
     rows.push(
       [name, describe_size(kind), kind.shape.name]
-        + [placed + unplaced, placed, unplaced].map(count => count.with_commas())
+        + [tally.mixed, tally.placed, tally.unplaced].map(count => count.with_commas())
     )
   }
 
