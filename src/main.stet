@@ -54,6 +54,8 @@ fn run(options: Options) {
 }
 
 fn publish(recipe: Recipe, chips: [LooseChip], folder: Path) {
+  proved require recipe.has_ordered_depths()
+
   // There's only one slab to cut.
   claim pour.pour.calls.size <= 1
 

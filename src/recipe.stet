@@ -42,4 +42,10 @@ pub data Recipe {
   seed: Int,
 }
 
+pub spec fn Recipe.has_ordered_depths(self) -> Bool {
+  every index, depth in @depths {
+    every earlier in @depths[..index] { earlier < depth }
+  }
+}
+
 pub fn mm(length: Millimeters) -> Text { length.text().without_trailing_zeros() }

@@ -28,6 +28,13 @@ table Setting | usage: Str                    | can_repeat: Bool {
 const usual_depths: List<Depth> = [0.5, 1, 2, 3, 4, 6]
 
 pub fn parse(text: Str) -> Recipe {
+  claim if succeeds { result.has_ordered_depths() }
+
+  // No depth goes through the slab.
+  claim if succeeds {
+    every depth in result.depths { depth < result.thickness }
+  }
+
   // The cement's color, the thickness and the depths are placeholders until the end.
   var draft = Recipe {
     materials: [Material { name: "cement", color: colors.rgb(0, 0, 0) }],

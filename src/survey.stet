@@ -14,6 +14,8 @@ pub fn window_of(recipe: Recipe) -> Window {
 
 // Each tile is passed to `keep` and then dropped, since tiles can be large.
 pub fn survey<E>(recipe: Recipe, slab: Slab, keep: fn(Tile) fails E) -> Survey {
+  proved require recipe.has_ordered_depths()
+
   // Every depth's counts come from this slab.
   claim if succeeds {
     result.exposures.size == recipe.depths.size and every index, depth in recipe.depths {
@@ -26,6 +28,16 @@ pub fn survey<E>(recipe: Recipe, slab: Slab, keep: fn(Tile) fails E) -> Survey {
     result.recommended < result.exposures.size and every other in result.exposures {
       total_miss(result.exposures[result.recommended], wanted(recipe))
         <= total_miss(other, wanted(recipe))
+    }
+  }
+
+  // Nobody grinds deeper for nothing: every shallower depth is further from the look.
+  claim if succeeds {
+    best = result.exposures[result.recommended]
+    every other in result.exposures {
+      if other.depth < best.depth {
+        total_miss(best, wanted(recipe)) < total_miss(other, wanted(recipe))
+      }
     }
   }
 
