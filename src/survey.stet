@@ -23,6 +23,14 @@ pub fn survey<E>(recipe: Recipe, slab: Slab, keep: fn(Tile) fails E) -> Survey {
     }
   }
 
+  // `keep` is given the very tiles that are counted, each once and in order.
+  claim before hand_over(tile, _) {
+    recipe.depths.get(hand_over.calls.size) is some(depth)
+      and tile == cut(slab, window_of(recipe), depth)
+  }
+
+  claim if succeeds { hand_over.calls.size == recipe.depths.size }
+
   // By those counts, no depth is nearer the look than the recommended one.
   claim if succeeds {
     result.recommended < result.exposures.size and every other in result.exposures {
@@ -44,10 +52,13 @@ pub fn survey<E>(recipe: Recipe, slab: Slab, keep: fn(Tile) fails E) -> Survey {
   var exposures = List<Exposure>()
   for depth in recipe.depths {
     tile = cut(slab, window_of(recipe), depth)
-    keep(tile)
+    hand_over(tile, keep)
     exposures.push(tile.exposure(slab, recipe))
   }
 
   recommended = look.nearest(exposures, wanted(recipe))
   Survey { exposures, recommended }
 }
+
+// A claim can't name the calls of `keep` itself, so each of them has to go through here.
+fn hand_over<E>(tile: Tile, keep: fn(Tile) fails E) { keep(tile) }

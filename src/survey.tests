@@ -1,4 +1,4 @@
-import ./helpers { at, diamond, small_recipe }
+import ./helpers { at, diamond, poured, small_recipe }
 import ./recipe { Target }
 
 // At depths of 1 to 6 mm, rust has 1, 5, 13, 25, 13 and 5 of the 400 pixels, and coal 1, 5, 1 and
@@ -42,4 +42,13 @@ test "with no look, the floor should show what was mixed" {
       Target { material: 2, share: 20 },
     ]
   expect recommended_depth("fill 3") == "2.00 off by 2.00"
+}
+
+test "the tiles that are kept are those that are counted, and no others" {
+  recipe = small_recipe("chips rust 4-6 chunk 2\nchips coal 3 flake 1\nfill 25\ndepths 4 1 2.5 1")
+  slab = poured(recipe).slab
+  var kept = List<Tile>()
+  found = survey(recipe, slab, tile => kept.push(tile))
+  expect kept.map(tile => "{tile.depth}") == ["1.00", "2.50", "4.00"]
+  expect kept.map(tile => tile.exposure(slab, recipe)) == found.exposures
 }
