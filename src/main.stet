@@ -7,12 +7,14 @@ import io
 import system
 import ./mix { LooseChip }
 import ./paint
-import ./pour
+import ./pour { Pour }
 import ./recipe { Recipe }
 import ./recipe_file
 import ./report
 import ./sheet
-import ./survey
+import ./slab { Slab }
+import ./survey { Survey }
+import ./tile
 
 // Shows the terrazzo floor that a recipe would produce.
 data Options {
@@ -29,6 +31,51 @@ table Trouble  | exit_code: u8 {
 }
 
 data Failure { trouble: Trouble, message: Text }
+
+// The other modules' claims are about whatever they're given. These say what a run gives them.
+
+// It pours just once, with all of the recipe's chips, into a slab of the recipe's size.
+claim before pour.pour(chips, far_corner, seed) {
+  not pour.pour called and any mix.measure(recipe, _) returned measured {
+    is_read(recipe)
+      and identical(chips, measured)
+      and far_corner == mix.far_corner(recipe)
+      and seed == recipe.seed
+  }
+}
+
+// Everything is cut from that slab, and drawn from it.
+claim before survey.survey(recipe, slab, _) { is_read(recipe) and is_poured(slab) }
+claim before tile.cut(slab, _, _) { is_poured(slab) }
+claim before sheet.draw_floor(_, slab, _) { is_poured(slab) }
+
+claim before paint.ppm(painted, slab, recipe) {
+  is_read(recipe) and is_poured(slab) and last tile.cut returned latest and latest == painted
+}
+
+// The sheet and the report get the pour and the counts just as they came out.
+claim before sheet.svg(recipe, poured, found) { is_outcome(recipe, poured, found) }
+
+claim before report.describe(recipe, mixed, poured, found) {
+  is_outcome(recipe, poured, found)
+    and any mix.measure(_, _) returned measured { identical(mixed, measured) }
+}
+
+spec fn is_read(recipe: Recipe) -> Bool {
+  last recipe_file.parse returned parsed and identical(recipe, parsed)
+}
+
+spec fn is_poured(slab: Slab) -> Bool {
+  last pour.pour returned poured and identical(slab, poured.slab)
+}
+
+spec fn is_outcome(recipe: Recipe, poured: Pour, found: Survey) -> Bool {
+  is_read(recipe)
+    and last pour.pour returned made
+    and identical(poured, made)
+    and last survey.survey returned surveyed
+    and identical(found, surveyed)
+}
 
 fn read_recipe(file: cli.File) -> Recipe {
   text = io.read_text(file.path()) catch e {
