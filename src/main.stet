@@ -8,7 +8,7 @@ import system
 import ./mix { LooseChip }
 import ./paint
 import ./pour { Pour }
-import ./recipe { Recipe }
+import ./recipe { Depth, Recipe }
 import ./recipe_file
 import ./report
 import ./sheet
@@ -61,6 +61,11 @@ claim before report.describe(recipe, mixed, poured, found) {
     and any mix.measure(_, _) returned measured { identical(mixed, measured) }
 }
 
+// The recipe's seed is the only source of chance, and nothing is read or saved in another way.
+claim never uses Clock
+claim never uses Random
+claim never uses files except [read_recipe, io.make_folders, io.save]
+
 spec fn is_read(recipe: Recipe) -> Bool {
   last recipe_file.parse returned parsed and identical(recipe, parsed)
 }
@@ -106,15 +111,32 @@ fn publish(recipe: Recipe, chips: [LooseChip], folder: Path) {
   // There's only one slab to cut.
   claim pour.pour.calls.size <= 1
 
+  // A picture is saved just as it was drawn, and a tile under the name of its own depth.
+  claim before io.save(path, bytes, _) {
+    is_tile = any paint.ppm(painted, _, _) returned picture {
+      path == tile_path(folder, painted.depth) and bytes == picture
+    }
+
+    is_tile or any sheet.svg returned text { path == sheet_path(folder) and bytes == text.bytes }
+  }
+
+  // The report comes only once every tile and the sheet have been saved.
+  claim before report.describe {
+    io.save.calls.size == recipe.depths.size + 1 and io.save never failed
+  }
+
   io.make_folders(folder)  // This comes first, so that a bad name doesn't waste a long pour.
   poured = pour.pour(chips, mix.far_corner(recipe), recipe.seed)
   found = survey.survey(recipe, poured.slab, tile => {
-    io.save("{folder}/{report.tile_name(tile.depth)}", paint.ppm(tile, poured.slab, recipe))
+    io.save(tile_path(folder, tile.depth), paint.ppm(tile, poured.slab, recipe))
   })
 
-  io.save("{folder}/sheet.svg", sheet.svg(recipe, poured, found))
+  io.save(sheet_path(folder), sheet.svg(recipe, poured, found))
   io.with_stdout(print => print(report.describe(recipe, chips, poured, found)))
 }
+
+fn tile_path(folder: Path, depth: Depth) -> Path { "{folder}/{report.tile_name(depth)}" }
+fn sheet_path(folder: Path) -> Path { "{folder}/sheet.svg" }
 
 fn main() -> u8 {
   options = cli.read<Options>("terrazzo") catch e { return cli.report(e) }

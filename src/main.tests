@@ -114,6 +114,30 @@ test "a depth's tile is the same whichever other depths are cut" with scenarios 
   })
 }
 
+test "a second run replaces its own pictures, and leaves other files alone" with scenarios {
+  with_tool(() => {
+    write_file("other", small_floor.replace("depths 0 1 3", "depths 3 0.05 0.5\nseed 2"))
+    expect run_command("floor -o out").exit_code == 0
+    earlier = read_file_bytes("out/tile-1mm.ppm") else panic("it wasn't saved")
+
+    expect run_command("other -o out") == run_command("other -o fresh")
+    expect read_file_bytes("out/tile-1mm.ppm") == earlier
+    for name in ["sheet.svg", "tile-0.05mm.ppm", "tile-0.5mm.ppm", "tile-3mm.ppm"] {
+      expect read_file_bytes("fresh/{name}") is some(fresh)
+        and read_file_bytes("out/{name}") == fresh
+    }
+  })
+}
+
+test "no depth is recommended if a picture can't be saved" with scenarios {
+  name = each("tile-1mm.ppm", "sheet.svg")
+  with_tool(() => {
+    write_file("out/{name}/in_the_way", "")
+    expect run_command("floor -o out")
+      == CommandResult { exit_code: 3, stderr: "terrazzo: \"out/{name}\": it's a folder\n" }
+  })
+}
+
 test "each failure has its message and exit code" with scenarios {
   with_tool(() => {
     expect run_command("x -o out")
