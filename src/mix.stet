@@ -5,9 +5,11 @@ import ./geometry { Coordinate, Point, rounded, units_per_mm }
 import ./recipe { Kind, Recipe }
 import ./shapes { BrokenStone }
 
+type Margin = Coordinate where it >= 0
+
 // Chips lie differently against the sides of a form. So the slab is wider than the tile by this
 // much on each side, which is about the longest chip, and the tile is sawn from its middle.
-pub fn margin(recipe: Recipe) -> Coordinate {
+pub fn margin(recipe: Recipe) -> Margin {
   var longest = 0.0
   for kind in recipe.kinds {
     longest = max(longest, F64(kind.largest.units) * kind.shape.length)
@@ -18,6 +20,8 @@ pub fn margin(recipe: Recipe) -> Coordinate {
 
 // The slab runs from the origin to this point.
 pub fn far_corner(recipe: Recipe) -> Point {
+  claim result.x == result.y >= recipe.tile.units and result.z == recipe.thickness.units
+
   side = recipe.tile.units + 2 * margin(recipe)
   Point { x: side, y: side, z: recipe.thickness.units }
 }

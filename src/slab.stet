@@ -22,6 +22,13 @@ pub type Slab {
   // No chip sticks out of the slab.
   claim every chip in @chips { @bounds.encloses(chip.bounds) }
 
+  // The same of each of its points, in words that don't rely on `encloses`, which `place` uses.
+  claim every chip in @chips {
+    every point: Point {
+      if chip.holds(point) { is_between(@bounds.low, point, @bounds.high) }
+    }
+  }
+
   // A point's cell lists any chip that may hold that point.
   claim @cells.size == @grid.cell_count()
   claim every index, chip in @chips {
@@ -29,6 +36,10 @@ pub type Slab {
       if chip.bounds.contains(point) { @cells[@grid.cell_at(point)].has(index) }
     }
   }
+
+spec fn is_between(low: Point, point: Point, high: Point) -> Bool {
+  low.x <= point.x <= high.x and low.y <= point.y <= high.y and low.z <= point.z <= high.z
+}
 
 // Returns a slab of plain cement. `cell_size` changes only the speed, and is best near a chip's
 // size.
@@ -44,6 +55,11 @@ pub fn Slab.new(far_corner: Point, cell_size: Int) -> Slab {
 pub fn Slab.place(edit self, chip: Chip) -> Bool {
   claim @chips == if result { old @chips + [chip] } else { old @chips }
   claim @bounds == old @bounds
+
+  // A chip that's inside the slab and clear of all the others is never turned away.
+  claim if @bounds.encloses(chip.bounds) and every other in old @chips { chip.is_clear_of(other) } {
+    result
+  }
 
   if not @bounds.encloses(chip.bounds) { return false }
   reached = @grid.cells_in(chip.bounds)

@@ -9,6 +9,13 @@ import ./tile { Exposure, Tile, Window, cut }
 pub data Survey { exposures: List<Exposure>, recommended: Size }
 
 pub fn window_of(recipe: Recipe) -> Window {
+  claim result.side == recipe.tile and result.pixels == recipe.pixels
+
+  // The tile is sawn from the middle of the slab.
+  claim if mix.far_corner(recipe) returns corner {
+    corner.x == corner.y == result.margin + result.side.units + result.margin
+  }
+
   Window { margin: mix.margin(recipe), side: recipe.tile, pixels: recipe.pixels }
 }
 

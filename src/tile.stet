@@ -11,10 +11,26 @@ pub fn Window.pixel_count(self) -> Size { @pixels * @pixels }
 
 // Returns the middle of a pixel. They're numbered a row at a time.
 pub fn Window.point(self, pixel: Int, depth: Depth) -> Point {
+  claim result.z == depth.units
+  claim if 0 <= pixel < @pixels * @pixels {
+    @is_middle(result.x, pixel % @pixels) and @is_middle(result.y, pixel / @pixels)
+  }
+
+  // Nothing is counted from outside the tile.
+  claim if 0 <= pixel < @pixels * @pixels {
+    @margin <= result.x < @margin + @side.units and @margin <= result.y < @margin + @side.units
+  }
+
   Point { x: @middle(pixel % @pixels), y: @middle(pixel / @pixels), z: depth.units }
 }
 
 fn Window.middle(self, step: Int) -> Int { @margin + (2 * step + 1) * @side.units / (2 * @pixels) }
+
+// Whether the middle of this row or column falls in the unit that starts at `coordinate`.
+spec fn Window.is_middle(self, coordinate: Int, step: Int) -> Bool {
+  offset = coordinate - @margin
+  2 * @pixels * offset <= (2 * step + 1) * @side.units < 2 * @pixels * (offset + 1)
+}
 
 // For each pixel, `shown` has the position of its chip in the slab, or none for cement.
 pub type Tile {
