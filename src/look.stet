@@ -1,17 +1,42 @@
 // Picks the depth that's nearest the requested look, from the pixel counts alone.
-import ./recipe { Percent, Recipe, Target, cement }
+import ./recipe { Kind, Percent, Recipe, Target, cement }
 import ./tile { Exposure }
 
 // With no look in the recipe, the floor should show each material as it was mixed.
 pub fn wanted(recipe: Recipe) -> List<Target> {
   claim if not recipe.look.is_empty() { result == recipe.look }
+  claim if recipe.look.is_empty() {
+    result.size == recipe.materials.size and every material, target in result {
+      target.material == material and is_as_mixed(target, recipe)
+    }
+  }
 
   if not recipe.look.is_empty() { return recipe.look }
   var parts = List.filled(recipe.materials.size, 0)
-  for kind in recipe.kinds { parts[kind.material] += kind.parts.units }
+  for index, kind in recipe.kinds {
+    invariant parts.sum() == recipe.kinds[..index].sum(each => each.parts.units)
+    invariant every material, amount in parts {
+      amount == parts_of(material, recipe.kinds[..index])
+    }
+
+    parts[kind.material] += kind.parts.units
+  }
+
   var shares = Percent(recipe.fill).split_by_weights(parts) else panic("a recipe has chips")
   shares[cement] = 100 - recipe.fill
   List.filled_by(shares.size, material => Target { material, share: shares[material] })
+}
+
+// Whether this is the material's share of the mix's volume, to within a hundredth of a point.
+spec fn is_as_mixed(target: Target, recipe: Recipe) -> Bool {
+  if target.material == cement { return target.share.units + recipe.fill.units == 10_000 }
+  all_parts = recipe.kinds.sum(kind => kind.parts.units)
+  parts = parts_of(target.material, recipe.kinds)
+  -all_parts < target.share.units * all_parts - recipe.fill.units * parts < all_parts
+}
+
+spec fn parts_of(material: Int, kinds: [Kind]) -> Int {
+  kinds.sum(kind => if kind.material == material { kind.parts.units } else { 0 })
 }
 
 // How far a material is from its share, either way. Nothing is rounded: each pixel too many or too
@@ -38,6 +63,10 @@ fn distance(exposure: Exposure, look: [Target]) -> Int {
 
 // The same distance in percentage points, for people to read.
 pub fn points_off(exposure: Exposure, look: [Target]) -> Percent {
+  // It's right to the nearest hundredth.
+  spec error = result.units * exposure.total - total_miss(exposure, look)
+  claim -exposure.total <= 2 * error <= exposure.total
+
   Percent.from_ratio(distance(exposure, look), 100 * exposure.total, :half_up)
     else panic("a tile has pixels")
 }

@@ -102,6 +102,13 @@ pub type Tenths = Decimal(1)
 
 // These are rounded so that they still add up to 100.
 pub fn percentages(exposure: Exposure) -> List<Tenths> {
+  claim result.size == exposure.counts.size and result.sum(share => share.units) == 1000
+
+  // Each is less than a tenth of a point from its count's exact share.
+  claim every material, count in exposure.counts {
+    -exposure.total < result[material].units * exposure.total - 1000 * count < exposure.total
+  }
+
   Tenths(100).split_by_weights(exposure.counts.map(count => Int(count)))
     else panic("a tile has pixels")
 }
