@@ -20,11 +20,44 @@ test "each kind has its share of the volume, to the nearest chip" {
   chips = measure(recipe)
   for kind, share in [0.3, 0.1] {
     volumes = chips.filter(chip => chip.kind == kind).map(chip => chip.volume)
-    expect (volumes.sum() - share * 5400.0 * 5400.0 * 1000.0).abs() < volumes[0]
+    expect (volumes.sum() - share * 5400.0 * 5400.0 * 1000.0).abs() <= volumes[0] / 2.0
   }
 
   expect chips.count(chip => chip.kind == 1) > stones_per_kind
   expect every index in 1..chips.size { chips[index - 1].volume >= chips[index].volume }
+}
+
+// How a kind's chips compare, by their mean volume, with stones of this shape whose widths are
+// spread evenly from `smallest` to `largest` units.
+fn bulk_ratio(chips: [LooseChip], kind: Size, shape: Shape, smallest: F64, largest: F64) -> F64 {
+  var rng = random.new(99), expected = 0.0
+  for step in 0..200 {
+    width = smallest + (largest - smallest) * (F64(step) + 0.5) / 200.0
+    expected += shape.break_stone(width, edit rng).volume / 200.0
+  }
+
+  volumes = chips.filter(chip => chip.kind == kind).map(chip => chip.volume)
+  volumes.sum() / F64(volumes.size) / expected
+}
+
+test "each kind's chips have its own shape and range of sizes" {
+  shape = each(Shape.all)
+  chips = measure(sample("chips rust 2 block 1\nchips rust 1-3 {shape.name} 1"))
+  expect 0.9 < bulk_ratio(chips, 0, :block, 200.0, 200.0) < 1.1
+  expect 0.9 < bulk_ratio(chips, 1, shape, 100.0, 300.0) < 1.1
+}
+
+test "chips that are too tall for the slab aren't made smaller or flatter to fit" {
+  chips = measure(Recipe { ..sample("chips rust 3 block 1"), thickness: 2 })
+  expect 0.9 < bulk_ratio(chips, 0, :block, 300.0, 300.0) < 1.1
+}
+
+test "the seed decides how the stones break" {
+  expect volumes_for(5) == volumes_for(5) and volumes_for(5) != volumes_for(6)
+}
+
+fn volumes_for(seed: Int) -> List<F64> {
+  measure(sample("chips rust 6 chunk 1\nfill 5\nseed {seed}")).map(chip => chip.volume)
 }
 
 test "a mix may have no chips" {

@@ -37,6 +37,12 @@ test "the seed decides where the chips go" {
   expect centers(lines + "seed 5") != centers(lines + "seed 6")
 }
 
+test "another seed puts the same stones in other places" {
+  recipe = small_recipe("fill 10\nchips rust 5 chunk 1")
+  (chips, corner) = (mix.measure(recipe), mix.far_corner(recipe))
+  expect pour(chips, corner, 5).slab.chips[0].center != pour(chips, corner, 6).slab.chips[0].center
+}
+
 fn centers(lines: Str) -> List<Point> {
   poured(small_recipe(lines)).slab.chips.map(chip => chip.center)
 }
