@@ -1,4 +1,4 @@
-// Solids, recipes, slabs and colors that several modules' tests use.
+// Solids, recipes, slabs and other things that several modules' tests use.
 import colors { Color }
 import vectors { vec3 }
 import ./chip { Chip, Stone }
@@ -35,4 +35,9 @@ pub fn is_shade_of(shade: Color, base: Color, most: Int) -> Bool {
   [(shade.red(), base.red()), (shade.green(), base.green()), (shade.blue(), base.blue())].all(
     ((found, wanted)) => (Int(found) - Int(wanted)).abs() <= most
   )
+}
+
+// Returns the lines of a report, without the padding that lines up its columns.
+pub fn rows_of(report: Str) -> List<Text> {
+  report.lines().map(line => line.words().list().join(" "))
 }

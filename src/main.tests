@@ -2,8 +2,9 @@
 import server/scenarios {
   CommandResult, read_file, read_file_bytes, run_command, start_command, write_file,
 }
-import ./helpers { is_shade_of }
+import ./helpers { rows_of }
 import ./pictures { read_panels, read_ppm }
+import ./shapes { Shape }
 
 const small_floor: Str = """
   cement white
@@ -67,11 +68,10 @@ test "a kind that rounds to no chips is pointed out" with scenarios {
 }
 
 // Counts a picture's white, rust and coal pixels, as a person would tell them apart.
-fn count_colors(picture: [u8]) -> List<Int> {
-  pixels = picture.strip_prefix("P6\n40 40\n255\n") else panic("that isn't a PPM of 40 pixels")
+fn count_colors(picture: [u8], side: Int = 40) -> List<Int> {
   var counts: List<Int> = [0, 0, 0]
-  for pixel in pixels.chunks(3) {
-    counts[if pixel[2] > 200 { 0 } else if pixel[0] > 120 { 1 } else { 2 }] += 1
+  for pixel in read_ppm(picture, side) {
+    counts[if pixel.blue() > 200 { 0 } else if pixel.red() > 120 { 1 } else { 2 }] += 1
   }
 
   counts
@@ -79,7 +79,7 @@ fn count_colors(picture: [u8]) -> List<Int> {
 
 test "the report's counts are those of the saved tiles" with scenarios {
   with_tool(() => {
-    rows = run_command("floor -o out").stdout.lines().map(line => line.words().list().join(" "))
+    rows = rows_of(run_command("floor -o out").stdout)
     for depth in ["0", "1", "3"] {
       counts = count_colors(read_file_bytes("out/tile-{depth}mm.ppm") else panic("it wasn't saved"))
       expect counts.sum() == 1600
@@ -96,12 +96,94 @@ test "each panel of the saved sheet looks like the saved tile that its caption n
     expect panels.size == 3
     for index, depth in ["0", "1", "3"] {
       expect panels[index].caption.any(tag => tag.text == "{depth} mm")
-      seen = panels[index].sample(40)
       picture = read_file_bytes("out/tile-{depth}mm.ppm") else panic("it wasn't saved")
-      for pixel, color in read_ppm(picture, 40) {
-        expect seen[pixel].any(drawn => is_shade_of(color, drawn, 5))  // Only the PPM has grain.
-      }
+      expect panels[index].looks_like(picture, 40)
     }
+  })
+}
+
+// A recipe that's small enough to pour quickly. It may be empty or overfull, and its chips may be
+// larger than its tile or its thickness.
+type Length = Int where 1 <= it <= 12
+type Width = Int where 3 <= it <= 8
+type WholePercent = Int where 0 <= it <= 100
+type Tenth = Int where 0 <= it <= 9
+
+data Trial {
+  rust: (Width, Shape),
+  coal: (Width, Shape),
+  fill: WholePercent,
+  thickness: Length,
+  tile: Length,
+  pixels: Length,
+  depths: [Tenth; 3],  // In tenths of the thickness, in any order, and maybe repeated.
+  cement_look: WholePercent,
+  seed: Int,
+}
+
+test "the report and the sheet follow from the saved tiles" (trial: Trial) with scenarios {
+  check_outputs_agree(trial)
+}
+
+test "they do where a chip's edge passes within a unit of a pixel's middle" with scenarios {
+  check_outputs_agree(Trial {
+    rust: (8, :chunk),
+    coal: (3, :block),
+    fill: 65,
+    thickness: 11,
+    tile: 8,
+    pixels: 11,
+    depths: [0, 0, 3],
+    cement_look: 0,
+    seed: 12,
+  })
+}
+
+fn check_outputs_agree(trial: Trial) {
+  tenths: List<Int> = trial.depths.map(tenth => tenth * trial.thickness)
+  coal_look = (100 - trial.cement_look) / 2
+  text = """
+    cement white
+    color rust #b5482f
+    color coal #222
+    chips coal {trial.coal.0} {trial.coal.1.name} 1
+    chips rust {trial.rust.0}-8 {trial.rust.1.name} 3
+    fill {trial.fill}
+    thickness {trial.thickness}
+    tile {trial.tile}
+    pixels {trial.pixels}
+    depths {tenths.map(tenth => "{F64(tenth) / 10.0}").join(" ")}
+    look cement {trial.cement_look}
+    look coal {coal_look}
+    seed {trial.seed}
+    """
+
+  with_tool(() => {
+    write_file("trial", text)
+    result = run_command("trial -o out")
+    expect result.exit_code == 0 and result.stderr == ""
+    rows = rows_of(result.stdout)
+    drawing = read_file("out/sheet.svg") else panic("it wasn't saved")
+    panels = read_panels(drawing)
+
+    var best = "", least_miss = Int.max_value()
+    depths = Set.of(tenths).keys().sorted().map(tenth => "{F64(tenth) / 10.0}")
+    expect panels.size == depths.size
+    for index, depth in depths {
+      picture = read_file_bytes("out/tile-{depth}mm.ppm") else panic("it wasn't saved")
+      expect panels[index].caption.any(tag => tag.text == "{depth} mm")
+      expect panels[index].looks_like(picture, trial.pixels)
+
+      (counts, total) = (count_colors(picture, trial.pixels), trial.pixels * trial.pixels)
+      expect rows.has("{depth} mm {counts[0]} {counts[1]} {counts[2]} {total}")
+      miss = (100 * counts[0] - trial.cement_look * total).abs()
+        + (100 * counts[2] - coal_look * total).abs()
+      if miss < least_miss { (best, least_miss) = (depth, miss) }
+    }
+
+    expect rows.has("Recommended depth: {best} mm, in tile-{best}mm.ppm")
+    expect drawing.contains("Grind this mix to {best} mm")
+    expect drawing.contains("the same {trial.tile} × {trial.tile} mm of one slab")
   })
 }
 

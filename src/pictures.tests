@@ -1,6 +1,6 @@
 // Reads the program's pictures back, as a viewer would. It shares no code with what draws them.
 import colors { Color }
-import ./helpers { read_color }
+import ./helpers { is_shade_of, read_color }
 
 // Reads a square PPM's pixels, a row at a time from the top left.
 pub fn read_ppm(picture: [u8], side: Int) -> List<Color> {
@@ -73,15 +73,24 @@ pub fn read_panels(svg: Str) -> List<Panel> {
   panels
 }
 
+// Whether the floor matches a PPM at every pixel, apart from the PPM's grain.
+pub fn Panel.looks_like(self, picture: [u8], side: Int) -> Bool {
+  seen = @sample(side)
+  for pixel, color in read_ppm(picture, side) {
+    if not seen[pixel].any(drawn => is_shade_of(color, drawn, 5)) { return false }
+  }
+
+  true
+}
+
 // Divides the floor into pixels, and returns the colors that may show in the middle of each. That's
-// just one, unless it's within a unit of an edge, since corners are rounded to whole units.
+// just one, unless it's right at an edge, since corners are rounded to whole units.
 pub fn Panel.sample(self, pixels: Int) -> List<List<Color>> {
   view = numbers(@floor.get("viewBox"))
   expect @shapes[0].name == "rect" and @shapes[0].box() == view
   var seen = List.filled(pixels * pixels, List.filled(1, read_color(@shapes[0].get("fill"))))
 
-  xs = List.filled_by(pixels, column => view[0] + (F64(column) + 0.5) * view[2] / F64(pixels))
-  ys = List.filled_by(pixels, row => view[1] + (F64(row) + 0.5) * view[3] / F64(pixels))
+  (xs, ys) = (middles_of(view[0], view[2], pixels), middles_of(view[1], view[3], pixels))
   for shape in @shapes[1..] {
     expect shape.name == "polygon"
     corners = numbers(shape.get("points")).chunks(2).map(pair => (pair[0], pair[1]))
@@ -101,6 +110,11 @@ pub fn Panel.sample(self, pixels: Int) -> List<List<Color>> {
   seen
 }
 
+// These are rounded down to whole units, as the slab has no points between those.
+fn middles_of(start: F64, length: F64, pixels: Int) -> List<F64> {
+  List.filled_by(pixels, step => start + ((F64(step) + 0.5) * length / F64(pixels)).floor())
+}
+
 // Returns the position of each middle that's among the corners, or within a unit of them.
 fn within_reach(middles: [F64], corners: [F64]) -> List<Int> {
   List.filled_by(middles.size, index => Int(index)).filter(index => {
@@ -108,6 +122,9 @@ fn within_reach(middles: [F64], corners: [F64]) -> List<Int> {
       and corners.any(corner => corner >= middles[index] - 1.0)
   })
 }
+
+// Rounding moves a corner by at most half of a unit's diagonal.
+const edge_slack = 0.71
 
 type Location = inside | at_edge | outside
 
@@ -120,7 +137,7 @@ fn locate(x: F64, y: F64, corners: [(F64, F64)]) -> Location {
     if run == 0.0 and rise == 0.0 { continue }
 
     along = (((x - from_x) * run + (y - from_y) * rise) / (run * run + rise * rise)).clamp(0.0, 1.0)
-    if (from_x + along * run - x).hypot(from_y + along * rise - y) < 1.0 { return :at_edge }
+    if (from_x + along * run - x).hypot(from_y + along * rise - y) < edge_slack { return :at_edge }
     if (from_y > y) != (to_y > y) and x < from_x + (y - from_y) * run / rise { crossings += 1 }
   }
 

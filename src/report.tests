@@ -1,7 +1,4 @@
-import ./helpers { poured, small_recipe }
-
-// Returns the lines of a report, without the padding that lines up its columns.
-fn rows_of(report: Str) -> List<Text> { report.lines().map(line => line.words().list().join(" ")) }
+import ./helpers { rows_of, small_recipe }
 
 test "a chip that went missing in the pour would still show as mixed" {
   recipe = small_recipe("chips rust 4 chunk 1\nchips coal 9 block 1\nfill 20\nthickness 7")
