@@ -46,8 +46,11 @@ claim before pour.pour(chips, far_corner, seed) {
 
 // Everything is cut from that slab, and drawn from it.
 claim before survey.survey(recipe, slab, _) { is_read(recipe) and is_poured(slab) }
-claim before tile.cut(slab, _, _) { is_poured(slab) }
 claim before sheet.draw_floor(_, slab, _) { is_poured(slab) }
+
+claim before tile.cut(slab, window, _) {
+  is_poured(slab) and last recipe_file.parse returned recipe and window == survey.window_of(recipe)
+}
 
 claim before paint.ppm(painted, slab, recipe) {
   is_read(recipe) and is_poured(slab) and last tile.cut returned latest and latest == painted
