@@ -10,7 +10,8 @@
 1. No two chips overlap, and none sticks out of the slab.
 2. No chip goes missing: each one in the mix is either in the slab or reported as unplaced, under
    its own kind.
-3. Every depth cuts the same slab, and a tile shows just what's in the slab at that depth.
+3. Every depth cuts the same slab, and a tile shows just what's in the slab at that depth. The sheet
+   shows the same floor as the tiles.
 4. The pixel counts for cement and chips add up to the whole tile, and are the counts of that tile.
 5. The recommended depth is chosen from those counts, and no other depth is nearer the look.
 6. The same recipe always gives the same floor.
@@ -29,6 +30,9 @@
 - Printed shares are rounded so that they add up to 100%. The recommendation uses the exact counts.
 - In the pictures, each chip is a little lighter or darker than its color, and a PPM tile has grain.
   The counts go by what's at each pixel, and not by its shade.
+- A tile shows what's at the middle of each pixel, so it can miss a chip that's smaller than one. The
+  sheet draws outlines, to the nearest 0.01 mm, so it leaves out only a tip that's finer than that.
+- The report is printed only after every picture has been saved.
 - A run replaces `sheet.svg` and its own depths' tiles. It leaves other files in the folder alone,
   including an earlier run's tiles of other depths.
 - SPEC.md gives no limits. Those on lengths keep the geometry exact. Those of 10,000 pixels a side

@@ -52,17 +52,23 @@ unplaced, add finer chips or lower `fill`. A real pour may pack more tightly tha
 
 ## What's proved, and what's tested
 
-Proved, for every slab:
-- No point is in two chips, and no chip sticks out of the slab. Points are 0.01 mm apart.
-- Each chip that's measured out is counted as either placed or unplaced, under its own kind.
-- A run pours at most one slab, and every depth's counts come from cutting one slab.
-- A pixel is counted for a chip's color only if that chip is at the pixel's point, and for cement
-  only if no chip is. The counts add up to the whole tile.
-- By those counts, no depth is nearer the look than the recommended one.
+The proofs start from the recipe as it was read, and the chips as they were measured out. They're
+about points that are 0.01 mm apart.
 
-Only tested:
-- Reading the recipe, and measuring out chips of its sizes, shapes and proportions.
-- That the search finds room for chips. It may leave out one that could have fitted somewhere.
-- Which point each pixel stands for, and the look that's used when none is requested.
-- That the report and the PPM tiles show those counts, and that the SVG's outlines match the chips.
-- That the same recipe gives the same files.
+| Proved | Where that stops |
+|-|-|
+| No point is in two chips, and no chip sticks out of the slab. | That the search finds room is only tested. It may leave out a chip that could have fitted. |
+| Each stone that's measured out is either in the slab, whole, or unplaced. It's counted once, under its own kind. | Printing those numbers is only tested. Mixed is counted apart from Placed and Unplaced. |
+| A run pours at most one slab, of the recipe's thickness. Every tile is the same square from its middle, of the recipe's size. | How much wider the slab is than the tile is only tested. |
+| A pixel is counted for a chip's color only if that chip is at the pixel's middle, at that depth, and for cement only if no chip is. The counts add up to the whole tile. | Printing the counts is only tested. |
+| The shares add up to 100%, and each is within 0.1 of a point of its count's exact share. Points off are right to the nearest 0.01. | Putting them in the report and the sheet is only tested. |
+| A saved PPM has the pixels that were counted for its depth, in order. Each one's red, green and blue are within 15, out of 255, of the color that it's counted as. | The text of its header and the spelling of its name are only tested. |
+| By those counts, no depth is nearer the look than the recommended one, and every shallower one is further. With no `look`, the aim is each color's share of the mix, to within 0.01 of a point. | Naming that depth in the report and the sheet is only tested. |
+| The sheet is drawn from that slab and those counts. | All that it draws is only tested. Its floors are compared with the tiles pixel for pixel, and its bars and ticks are measured. |
+| A run uses no clock, and no random numbers from outside. | That the same recipe gives the same files is only tested, on one machine. |
+
+Reading the recipe is only tested, except that its depths are proved to be in order and inside the
+slab. Measuring out chips of its sizes, shapes and proportions is only tested.
+
+It isn't proved that a run finishes. Indexes, overflow and the ranges of lengths are checked at run
+time wherever the compiler can't prove them, and a check that fails stops the program.
