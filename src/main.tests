@@ -220,6 +220,19 @@ test "no depth is recommended if a picture can't be saved" with scenarios {
   })
 }
 
+test "a picture is never saved over the recipe" with scenarios {
+  name = each("tile-1mm.ppm", "sheet.svg")
+  with_tool(() => {
+    write_file("out/{name}", small_floor)
+    result = run_command("./out/{name} -o out")
+    expect read_file("out/{name}") == small_floor
+    expect result == CommandResult {
+      exit_code: 3,
+      stderr: "terrazzo: a picture would replace the recipe. Give --out another folder\n",
+    }
+  })
+}
+
 test "each failure has its message and exit code" with scenarios {
   with_tool(() => {
     expect run_command("x -o out")
