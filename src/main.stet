@@ -64,10 +64,15 @@ claim before report.describe(recipe, mixed, poured, found) {
     and any mix.measure(_, _) returned measured { identical(mixed, measured) }
 }
 
+// Nothing is saved over the file that the recipe came from, by whatever name.
+claim before io.save(path, _, _) {
+  last io.read_text(source) returned _ and io.is_same_file(source, path) returned false
+}
+
 // The recipe's seed is the only source of chance, and nothing is read or saved in another way.
 claim never uses Clock
 claim never uses Random
-claim never uses files except [read_recipe, io.make_folders, io.save]
+claim never uses files except [io.read_text, io.make_folders, io.save]
 
 spec fn is_read(recipe: Recipe) -> Bool {
   last recipe_file.parse returned parsed and identical(recipe, parsed)
