@@ -34,7 +34,7 @@
   sheet draws outlines, to the nearest 0.01 mm, so it leaves out only a tip that's finer than that.
 - The report is printed only after every picture has been saved.
 - A run replaces `sheet.svg` and its own depths' tiles. It leaves other files in the folder alone,
-  including an earlier run's tiles of other depths.
+  including an earlier run's tiles of other depths. It fails if a picture would replace the recipe.
 - SPEC.md gives no limits. Those on lengths keep the geometry exact. Those of 10,000 pixels a side
   and 5,000,000 chips each keep a run to about a gigabyte of memory.
 - In a recipe, a comment is a line that starts with `#`, or what follows a `#` that stands by itself.

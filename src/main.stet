@@ -72,7 +72,7 @@ claim before io.save(path, _, _) {
 // The recipe's seed is the only source of chance, and nothing is read or saved in another way.
 claim never uses Clock
 claim never uses Random
-claim never uses files except [io.read_text, io.make_folders, io.save]
+claim never uses files except [io.read_text, io.is_same_file, io.make_folders, io.save]
 
 spec fn is_read(recipe: Recipe) -> Bool {
   last recipe_file.parse returned parsed and identical(recipe, parsed)
@@ -108,12 +108,12 @@ fn run(options: Options) {
     fail Failure { trouble: :bad_recipe, message }
   }
 
-  publish(recipe, chips, options.out.path()) catch e {
+  publish(recipe, chips, options.out.path(), options.recipe) catch io.Error(e) {
     fail Failure { trouble: :write_failed, message: "{e}" }
   }
 }
 
-fn publish(recipe: Recipe, chips: [LooseChip], folder: Path) {
+fn publish(recipe: Recipe, chips: [LooseChip], folder: Path, source: cli.File) {
   proved require recipe.has_ordered_depths()
 
   // There's only one slab to cut.
@@ -136,11 +136,20 @@ fn publish(recipe: Recipe, chips: [LooseChip], folder: Path) {
   io.make_folders(folder)  // This comes first, so that a bad name doesn't waste a long pour.
   poured = pour.pour(chips, mix.far_corner(recipe), recipe.seed)
   found = survey.survey(recipe, poured.slab, tile => {
-    io.save(tile_path(folder, tile.depth), paint.ppm(tile, poured.slab, recipe))
+    save_picture(tile_path(folder, tile.depth), paint.ppm(tile, poured.slab, recipe), source)
   })
 
-  io.save(sheet_path(folder), sheet.svg(recipe, poured, found))
+  save_picture(sheet_path(folder), sheet.svg(recipe, poured, found), source)
   io.with_stdout(print => print(report.describe(recipe, chips, poured, found)))
+}
+
+fn save_picture(path: Path, picture: [u8], source: cli.File) {
+  if io.is_same_file(source.path(), path) {
+    message = "a picture would replace the recipe. Give --out another folder"
+    fail Failure { trouble: :write_failed, message }
+  }
+
+  io.save(path, picture)
 }
 
 fn tile_path(folder: Path, depth: Depth) -> Path { "{folder}/{report.tile_name(depth)}" }
