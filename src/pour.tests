@@ -1,4 +1,5 @@
 import ./helpers { at, poured, small_recipe }
+import ./recipe { Recipe }
 import ./shapes { Shape }
 
 test "a loose mix is placed in full" {
@@ -29,6 +30,11 @@ test "chips that are too thick for the slab are left over, and the others still 
   result = poured(small_recipe("thickness 4\nfill 30\nchips rust 8 block 1\nchips coal 2 chunk 1"))
   expect result.placed_of(0) == 0 and result.unplaced_of(0) > 0
   expect result.placed_of(1) > 0 and result.unplaced_of(1) == 0
+}
+
+test "chips that fit when they lie flat all go into a nearly empty slab" {
+  lines = each("chips rust 9 block 1\nthickness 10", "chips rust 20 flake 1\nthickness 8")
+  expect poured(Recipe { ..small_recipe("{lines}\nfill 10"), tile: 200 }).unplaced.size == 0
 }
 
 test "the seed decides where the chips go" {
