@@ -75,3 +75,18 @@ test "chips lie flat enough for a slab that's thicker than their size" {
   recipe = Recipe { ..sample("chips rust 6-9 chunk 1"), thickness: 14, tile: 100 }
   expect measure(recipe).all(chip => chip.stone.bounds.high.z - chip.stone.bounds.low.z <= 1400)
 }
+
+test "chips of any shape and size lie flat enough for a slab a little thicker than they are" {
+  (shape, width) = (each(Shape.all), each(4, 10, 60))
+  recipe = recipe_file.parse("""
+    cement white
+    color rust red
+    chips rust {width} {shape.name} 1
+    thickness {(F64(width) * (shape.thickness + 0.15)).to_fixed(2)}
+    tile {6 * width}
+    seed {width}
+    """)
+
+  heights = measure(recipe).map(chip => chip.stone.bounds.high.z - chip.stone.bounds.low.z)
+  expect heights.size > 30 and heights.count(height => height > recipe.thickness.units) == 0
+}
