@@ -20,8 +20,9 @@
 - The slab is wider than the tile by about one chip's length on each side, so that the tile's edges
   look like its middle. The numbers of chips in the report are for the whole slab.
 - No chip stands above the surface, so a depth of 0 is nearly all cement, and small chips show first.
-- Large chips are placed first. Flakes and shards lie nearly flat, and a chip that would stand taller
-  than the slab is laid flatter if it can be.
+- Large chips are placed first. Flakes and shards lie nearly flat.
+- A chip that would stand taller than the slab is broken again at the same width, and laid flat if
+  need be. So where the chips barely fit, they're somewhat thinner than usual, and more numerous.
 - Each kind gets its share of the volume to the nearest chip. The report says if that's none.
 - Kinds that have the same color name are one color in the counts and the look.
 - A look may leave colors out, and they then don't count. Its shares can't add up to over 100%.

@@ -35,7 +35,7 @@ test "the report has unplaced chips, pixels, shares and a recommended depth" wit
     coal   2 mm    flake    420     420         0
     rust   9 mm    block      3       0         3
 
-    3 chips couldn't be placed, which would have filled 15.0% of the slab.
+    3 chips couldn't be placed, which would have filled 13.1% of the slab.
 
     Pixels in a tile of 20 x 20 mm
     Depth  cement  rust  coal  Total

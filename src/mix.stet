@@ -3,7 +3,7 @@ import random
 import ./chip { Stone }
 import ./geometry { Coordinate, Point, rounded, units_per_mm }
 import ./recipe { Kind, Recipe }
-import ./shapes { BrokenStone }
+import ./shapes { BrokenStone, Lie }
 
 type Margin = Coordinate where it >= 0
 
@@ -74,16 +74,19 @@ pub fn measure(recipe: Recipe, limit: Size = max_chips) -> List<LooseChip> {
   chips
 }
 
-// A chip that would stand taller than the slab gets this many chances to lie flatter. If it's still
-// too tall, it stays in the mix, to be reported as unplaced.
-const chances_to_fit = 12
+// A chip that would stand taller than the slab is broken again at the same width: first lying as
+// its shape usually does, and then flat. If it's still too tall, it stays in the mix, to be
+// reported as unplaced.
+const tilted_chances = 12
+const flat_chances = 24
 
 fn break_stone(kind: Kind, max_height: Int, edit rng: random.Rng) -> BrokenStone {
   width = F64(rng.between(kind.smallest.units, kind.largest.units))
   var broken = kind.shape.break_stone(width, edit rng)
-  for _ in 0..chances_to_fit {
+  for chance in 0..tilted_chances + flat_chances {
     if broken.stone.bounds.high.z - broken.stone.bounds.low.z <= max_height { break }
-    broken = kind.shape.break_stone(width, edit rng)
+    lie: Lie = if chance < tilted_chances { :any } else { :flat }
+    broken = kind.shape.break_stone(width, edit rng, lie)
   }
 
   broken

@@ -22,13 +22,19 @@ const max_radius = 2.0
 // `volume` is in cubic units.
 pub data BrokenStone { stone: Stone, volume: F64 }
 
+// A stone that's laid flat has its shape's usual proportions, or trying again and again would pick
+// out the thinnest ones.
+pub type Lie = any | flat
+
 // Returns a stone that's `width` units wide, and is turned the way that it will lie in the slab.
-pub fn Shape.break_stone(self, width: F64, edit rng: Rng) -> BrokenStone {
+pub fn Shape.break_stone(self, width: F64, edit rng: Rng, lie: Lie = :any) -> BrokenStone {
+  (max_tilt, variety) = if lie is :flat { (0.0, 0.0) } else { (@tilt, 0.2) }
   loop {
-    frame = random_frame(@tilt, edit rng)
+    frame = random_frame(max_tilt, edit rng)
 
     // Leaning sides sometimes meet in a long spike, which a real stone would lose.
-    solid = Polyhedron.between(@random_faces(frame, edit rng), 4.0 * max_radius) else continue
+    solid =
+      Polyhedron.between(@random_faces(frame, variety, edit rng), 4.0 * max_radius) else continue
     scale = width / width_of(solid.corners, frame.across)
     corners = solid.corners.map(corner => corner * scale)
     if corners.any(corner => corner.length() > max_radius * width) { continue }
@@ -76,8 +82,9 @@ fn nearest_axis(direction: Vec3<F64>) -> Vec3<F64> {
   if axis.dot(direction) < 0.0 { -axis } else { axis }
 }
 
-fn Shape.random_faces(self, frame: Frame, edit rng: Rng) -> List<Plane> {
-  radii = vec3(@length * vary(0.2, edit rng), 1.0, @thickness * vary(0.2, edit rng))
+// The stone's length and thickness differ from its shape's by up to the fraction `variety`.
+fn Shape.random_faces(self, frame: Frame, variety: F64, edit rng: Rng) -> List<Plane> {
+  radii = vec3(@length * vary(variety, edit rng), 1.0, @thickness * vary(variety, edit rng))
   var directions = List<Vec3<F64>>()
   for side in [vec3(1.0, 0.0, 0.0), vec3(0.0, 1.0, 0.0), vec3(0.0, 0.0, 1.0)] {
     // A broad side leans less, or a thin stone would end up as a wedge.
