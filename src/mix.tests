@@ -60,6 +60,11 @@ fn volumes_for(seed: Int) -> List<F64> {
   measure(sample("chips rust 6 chunk 1\nfill 5\nseed {seed}")).map(chip => chip.volume)
 }
 
+test "a kind whose share would make ninety of its smallest chips isn't left out" {
+  base = sample("chips rust 5-40 chunk 1\nchips rust 10 chunk 99\nfill 30\nseed 7")
+  expect measure(Recipe { ..base, thickness: 40, tile: 100 }).count(chip => chip.kind == 0) > 0
+}
+
 test "a mix may have no chips" {
   expect measure(sample("fill 0\nchips rust 3 chunk 1")).is_empty()
 }
