@@ -65,6 +65,18 @@ test "a kind whose share would make ninety of its smallest chips isn't left out"
   expect measure(Recipe { ..base, thickness: 40, tile: 100 }).count(chip => chip.kind == 0) > 0
 }
 
+type Largest = Int where 10 <= it <= 60
+
+test "a kind gets chips whenever its share would make one of its smallest" (
+  shape: Shape,
+  largest: Largest,
+  seed: Int,
+) {
+  // The share is over 115 cubic millimeters, and a stone of 3 mm has less than 108.
+  recipe = sample("chips rust 3-{largest} {shape.name} 1\nfill 0.3\nseed {seed}")
+  expect not measure(recipe).is_empty()
+}
+
 test "a mix may have no chips" {
   expect measure(sample("fill 0\nchips rust 3 chunk 1")).is_empty()
 }
