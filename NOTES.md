@@ -23,7 +23,8 @@
 - Large chips are placed first. Flakes and shards lie nearly flat.
 - A chip that would stand taller than the slab is broken again at the same width, and laid flat if
   need be. So where the chips barely fit, they're somewhat thinner than usual, and more numerous.
-- Each kind gets its share of the volume to the nearest chip. The report says if that's none.
+- Each kind gets its share of the volume to the nearest chip. It gets none only if the share is too
+  small for its smallest size, and the report then says so.
 - Kinds that have the same color name are one color in the counts and the look.
 - A look may leave colors out, and they then don't count. Its shares can't add up to over 100%.
 - Depths are sorted, and a repeat is cut once. One that goes through the slab is refused, unless it's

@@ -2,7 +2,7 @@
 import random
 import ./chip { Stone }
 import ./geometry { Coordinate, Point, rounded, units_per_mm }
-import ./recipe { Kind, Recipe }
+import ./recipe { Kind, Millimeters, Recipe }
 import ./shapes { BrokenStone, Lie }
 
 type Margin = Coordinate where it >= 0
@@ -54,16 +54,24 @@ pub fn measure(recipe: Recipe, limit: Size = max_chips) -> List<LooseChip> {
   for index, kind in recipe.kinds {
     var rng = random.stream(recipe.seed, index + 1)
     var volume_left = chip_volume * F64(kind.parts.units) / all_parts
+    var largest = kind.largest
     first = chips.size
     loop {
       next = if chips.size - first < stones_per_kind {
-        broken = break_stone(kind, recipe.thickness.units, edit rng)
+        broken = break_stone(Kind { ..kind, largest }, recipe.thickness.units, edit rng)
         LooseChip { kind: index, stone: Frozen.of(broken.stone), volume: broken.volume }
       } else {
         chips[chips.size - stones_per_kind]
       }
 
-      if volume_left < next.volume / 2.0 { break }
+      if volume_left < next.volume / 2.0 {
+        if chips.size > first or largest == kind.smallest { break }
+
+        // A kind isn't left out until its smaller sizes have been tried.
+        largest = Millimeters.units((kind.smallest.units + largest.units) / 2)
+        continue
+      }
+
       if chips.size == limit { fail TooManyChips {} }
       volume_left -= next.volume
       chips.push(next)
