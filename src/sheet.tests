@@ -131,6 +131,23 @@ fn flat_area(x: F64, y: F64, width: F64, height: F64) -> Bounds {
   }
 }
 
+// Expects that this name, its share and its bar keep clear of each other, and inside their panel.
+fn check_line_is_legible(name: Str) {
+  recipe = small_recipe("color {name} red\nchips rust 4 block 1\nfill 0\ndepths 1")
+  panel = read_panels(sheet_for(recipe))[0]
+  start = panel.caption.find_where(tag => tag.text == name) else panic("it has no line")
+  [label, _, share, _, bar, ..] = panel.caption[start..] else panic("its line is cut short")
+
+  // No letter is wider than the font's size, and "100.0%" takes 48 pixels.
+  is_fitted = label.attributes.has("textLength")
+  width = if is_fitted { label.number("textLength") } else { 14.0 * F64(name.char_count()) }
+  expect label.number("x") + width < share.number("x") - 48.0
+  expect share.number("x") < bar.number("x") <= panel.floor.number("width") - 100.0
+  expect panel.line_for("cement") == "cement, 100.0%, #ffffff to 100.0, tick at 100.0"
+}
+
+test "a long name isn't printed over its share" { check_line_is_legible("bianco-carrara-venato") }
+
 test "the sheet owns up to chips that are missing from it" {
   expect sheet_for(small_recipe("chips rust 9 block 1\nthickness 4")).contains("be placed, which")
 }
