@@ -148,6 +148,10 @@ fn check_line_is_legible(name: Str) {
 
 test "a long name isn't printed over its share" { check_line_is_legible("bianco-carrara-venato") }
 
+test "no name hides its share, whatever its length or script" {
+  check_line_is_legible(each("i", "W", "é", "石").repeat(each(1..=60)))
+}
+
 test "the sheet owns up to chips that are missing from it" {
   expect sheet_for(small_recipe("chips rust 9 block 1\nthickness 4")).contains("be placed, which")
 }
