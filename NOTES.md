@@ -34,6 +34,7 @@
   The counts go by what's at each pixel, and not by its shade.
 - A tile shows what's at the middle of each pixel, so it can miss a chip that's smaller than one. The
   sheet draws outlines, to the nearest 0.01 mm, so it leaves out only a tip that's finer than that.
+- On the sheet, long names take room from the bars, and very long ones are squeezed to fit.
 - The report is printed only after every picture has been saved.
 - A run replaces `sheet.svg` and its own depths' tiles. It leaves other files in the folder alone,
   including an earlier run's tiles of other depths. It fails if a picture would replace the recipe.

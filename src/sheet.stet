@@ -1,6 +1,7 @@
 // Draws every depth side by side, as one SVG picture to show a client.
 import colors { Color }
 import markup
+import unicode
 import ./geometry { Bounds, Point }
 import ./look
 import ./outline { outline }
@@ -18,6 +19,10 @@ const gap = 40
 const heading_height = 130
 const caption_height = 76
 const line_height = 21
+const font_size = 14
+const least_name_width = 105
+const most_name_width = 235
+const share_width = 65
 
 pub fn svg(recipe: Recipe, pour: Pour, survey: Survey) -> Text {
   count = survey.exposures.size
@@ -38,7 +43,7 @@ pub fn svg(recipe: Recipe, pour: Pour, survey: Survey) -> Text {
   side = mm(recipe.tile)
   best = mm(survey.exposures[survey.recommended].depth)
   picture: Html = """
-    <svg xmlns="http://www.w3.org/2000/svg" width="{width}" height="{height}" viewBox="0 0 {width} {height}" font-family="Helvetica, Arial, sans-serif" font-size="14" fill="#2e2b28">
+    <svg xmlns="http://www.w3.org/2000/svg" width="{width}" height="{height}" viewBox="0 0 {width} {height}" font-family="Helvetica, Arial, sans-serif" font-size="{font_size}" fill="#2e2b28">
     <rect width="{width}" height="{height}" fill="#ffffff"/>
     <text x="{gap}" y="56" font-size="28">Grind this mix to {best} mm</text>
     <text x="{gap}" y="82" fill="#6b655e">Each tile is the same {side} × {side} mm of one slab, ground to a different depth. Green ticks mark the shares to aim for.</text>
@@ -98,7 +103,8 @@ fn draw_caption(recipe: Recipe, exposure: Exposure, is_recommended: Bool) -> Htm
 
 // Each material has a bar as long as its share, and a tick where the look wants that bar to end.
 fn draw_shares(recipe: Recipe, exposure: Exposure) -> List<Html> {
-  bar_start = 170
+  widest = recipe.materials.filter_map(material => fitted_width(material.name)).max() else 0
+  bar_start = max(widest, least_name_width) + share_width
   bar_length = F64(tile_side - bar_start)
 
   var rows = List<Html>()
@@ -107,7 +113,7 @@ fn draw_shares(recipe: Recipe, exposure: Exposure) -> List<Html> {
     y = tile_side + caption_height - 14 + index * line_height
     length = bar_length * F64(exposure.counts[index]) / F64(exposure.total)
     rows.push("""
-      <text y="{y}">{material.name}</text>
+      {draw_name(material.name, y)}
       <text x="{bar_start - 10}" y="{y}" text-anchor="end">{share.text()}%</text>
       <rect x="{bar_start}" y="{y - 12}" width="{length.to_fixed(1)}" height="14" fill="{hex(material.color)}" stroke="#a9a39a" stroke-width="0.5"/>
 
@@ -121,6 +127,19 @@ fn draw_shares(recipe: Recipe, exposure: Exposure) -> List<Html> {
   }
 
   rows
+}
+
+fn draw_name(name: Str, y: Int) -> Html {
+  width = fitted_width(name) else return "<text y=\"{y}\">{name}</text>"
+  "<text y=\"{y}\" textLength=\"{width}\" lengthAdjust=\"spacingAndGlyphs\">{name}</text>"
+}
+
+// The viewer's font isn't known, so a name is told how wide to be. This returns none if it's short
+// enough to fit in any font.
+fn fitted_width(name: Str) -> Int? {
+  letters = unicode.display_width(name)
+  if letters * font_size <= least_name_width { return none }
+  min(letters * font_size / 2, most_name_width)
 }
 
 fn hex(color: Color) -> Text { "#{Int(color.rgba >> 8).hex(6)}" }
