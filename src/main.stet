@@ -102,6 +102,9 @@ fn read_recipe(file: cli.File) -> Recipe {
 }
 
 fn run(options: Options) {
+  // It can't succeed without getting as far as the report, or if the output was lost.
+  claim if succeeds { report.describe called and io.with_stdout returned _ }
+
   recipe = read_recipe(options.recipe)
   chips = mix.measure(recipe) catch _ {
     message = "the slab would need over {mix.max_chips.with_commas()} chips. Use a smaller tile or a thinner slab"
@@ -156,6 +159,8 @@ fn tile_path(folder: Path, depth: Depth) -> Path { "{folder}/{report.tile_name(d
 fn sheet_path(folder: Path) -> Path { "{folder}/sheet.svg" }
 
 fn main() -> u8 {
+  claim if result == 0 { run never failed }
+
   options = cli.read<Options>("terrazzo") catch e { return cli.report(e) }
   run(options) catch failure {
     return io.report(failure.trouble.exit_code, "terrazzo: {system.unquoted_line(failure.message)}")

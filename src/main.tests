@@ -220,6 +220,22 @@ test "no depth is recommended if a picture can't be saved" with scenarios {
   })
 }
 
+test "a full disk leaves the earlier pictures whole, and prints no report" with scenarios {
+  with_tool(() => {
+    write_file("other", "{small_floor}\nseed 2")
+    expect run_command("floor -o out").exit_code == 0
+    earlier = read_file_bytes("out/tile-0mm.ppm") else panic("it wasn't saved")
+
+    scenarios.main_host().edit_disk(disk => { disk.free_bytes = 100 })
+    expect run_command("other -o out") == CommandResult {
+      exit_code: 3,
+      stderr: "terrazzo: \"out/tile-0mm.ppm\": the disk is full\n",
+    }
+
+    expect read_file_bytes("out/tile-0mm.ppm") == earlier
+  })
+}
+
 test "a picture is never saved over the recipe" with scenarios {
   name = each("tile-1mm.ppm", "sheet.svg")
   with_tool(() => {

@@ -31,6 +31,12 @@ expect_exit 0 "$PROGRAM" floor --out again
 diff first_report out
 diff -r tiles again
 
+# A report that can't be written is a failure.
+if [ -c /dev/full ]; then
+  expect_exit 3 sh -c '"$0" floor --out again > /dev/full' "$PROGRAM"
+  expect_text err 'the disk is full'
+fi
+
 # The smallest slab, overfilled.
 printf 'cement ivory\ncolor rust red\nchips rust 0.5 flake 1\nfill 100\n' > least
 printf 'tile 1\nthickness 1\npixels 1\ndepths 0 0.99\n' >> least
