@@ -27,6 +27,16 @@ test "each kind has its share of the volume, to the nearest chip" {
   expect every index in 1..chips.size { chips[index - 1].volume >= chips[index].volume }
 }
 
+test "a share is rounded up about as often as down" {
+  var rounded_up = 0
+  for seed in 0..60 {
+    recipe = sample("fill 10\nchips rust 5 block 1\nseed {seed}")
+    if measure(recipe).sum(chip => chip.volume) > 0.1 * slab_volume(recipe) { rounded_up += 1 }
+  }
+
+  expect 20 <= rounded_up <= 40
+}
+
 // How a kind's chips compare, by their mean volume, with stones of this shape whose widths are
 // spread evenly from `smallest` to `largest` units.
 fn bulk_ratio(chips: [LooseChip], kind: Size, shape: Shape, smallest: F64, largest: F64) -> F64 {

@@ -39,6 +39,10 @@ test "every setting is read" {
   }
 }
 
+test "a setting that's left out has the value that README.md gives" {
+  expect parse(least) == parse(least + "fill 50\ntile 200\npixels 1000\nseed 1")
+}
+
 test "the usual thickness follows the chips, and the usual depths follow the thickness" {
   expect parse(least).thickness == 19 and parse(least).depths == [0.5, 1, 2, 3, 4, 6]
   expect parse(least.replace("6-9.5", "1")).thickness == 10

@@ -50,3 +50,15 @@ fn steepness(shape: Shape) -> F64 {
 test "flakes and shards lie down, and chunks lie any way" {
   expect steepness(:flake) < 0.5 and steepness(:shard) < 0.5 and steepness(:chunk) > 0.75
 }
+
+// The mean volume of a shape's stones, as a fraction of a cube of their width.
+fn bulk(shape: Shape, lie: Lie) -> F64 {
+  var rng = random.new(1), total = 0.0
+  for _ in 0..200 { total += shape.break_stone(1000.0, edit rng, lie).volume }
+  total / 200.0e9
+}
+
+test "laying stones flat doesn't make them smaller" {
+  shape = each(Shape.all)
+  expect 0.9 < bulk(shape, :flat) / bulk(shape, :any) < 1.1
+}
