@@ -5,6 +5,15 @@
   wants some colors, or the cement, to have. The nearest depth is the one whose shares differ from
   those by the fewest points in total.
 - SPEC.md doesn't say whether proportions are by weight or by volume. Here they're by volume.
+- Should a run clear out an earlier run's pictures? Here it deletes nothing. So after a change of
+  depths, or a run that fails or is killed, the folder can hold pictures of two slabs.
+- Should the usual depths grow with the chips? Here they stop at 6 mm, where 30 mm chunks show only
+  about half of their share.
+- Should a look that names a color with no chips be refused? Here it's accepted. If it names nothing
+  else, every depth ties, and the shallowest is recommended.
+- Should the sheet have a limit, or show less of a very large tile? Here it draws every chip at every
+  depth. With nearly 5,000,000 chips and six depths, it's 500 MB, and the run takes 1.8 GB of memory.
+- Should the sheet also say when a kind's share is too small for one chip? Here only the report does.
 
 ## Rules that must always hold
 1. No two chips overlap, and none sticks out of the slab.
@@ -39,5 +48,6 @@
 - A run replaces `sheet.svg` and its own depths' tiles. It leaves other files in the folder alone,
   including an earlier run's tiles of other depths. It fails if a picture would replace the recipe.
 - SPEC.md gives no limits. Those on lengths keep the geometry exact. Those of 10,000 pixels a side
-  and 5,000,000 chips each keep a run to about a gigabyte of memory.
+  and 5,000,000 chips keep a tile and the slab to about a gigabyte of memory each. The sheet takes
+  more for each depth.
 - In a recipe, a comment is a line that starts with `#`, or what follows a `#` that stands by itself.

@@ -47,8 +47,8 @@ The shapes are `chunk` (crushed stone), `block` (nearly cubes), `flake` (thin pl
 A depth's *points off* is the sum of the differences between its shares and the look's, in percentage
 points. The depth with the fewest is recommended, and a tie goes to the shallowest.
 
-Chips of one size fill about 40% of a slab, and a mix of large and fine ones about 60%. If many are
-unplaced, add finer chips or lower `fill`. A real pour may pack more tightly than this.
+Chips of one size fill about 30% to 40% of a slab, and a mix of large and fine ones about 60%. If many
+are unplaced, add finer chips or lower `fill`. A real pour may pack more tightly than this.
 
 ## What's proved, and what's tested
 
@@ -65,6 +65,8 @@ about points that are 0.01 mm apart.
 | A saved PPM has the pixels that were counted for its depth, in order. Each one's red, green and blue are within 15, out of 255, of the color that it's counted as. | The text of its header and the spelling of its name are only tested. |
 | By those counts, no depth is nearer the look than the recommended one, and every shallower one is further. With no `look`, the aim is each color's share of the mix, to within 0.01 of a point. | Naming that depth in the report and the sheet is only tested. |
 | The sheet is drawn from that slab and those counts. | All that it draws is only tested. Its floors are compared with the tiles pixel for pixel, and its bars and ticks are measured. |
+| Once it has read a recipe, a run exits with 0 only if it got as far as the report, and no picture failed to be saved. | What's printed is only tested, and so is each failure's exit code. |
+| A picture is saved only after a check that its name doesn't lead to the recipe. | Another program could move a file between the check and the save. |
 | A run uses no clock, and no random numbers from outside. | That the same recipe gives the same files is only tested, on one machine. |
 
 Reading the recipe is only tested, except that its depths are proved to be in order and inside the
