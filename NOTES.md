@@ -1,19 +1,7 @@
 # Notes
 
 ## Open questions
-- SPEC.md doesn't say how a look is requested. Here it's the share of the floor that the client
-  wants some colors, or the cement, to have. The nearest depth is the one whose shares differ from
-  those by the fewest points in total.
-- SPEC.md doesn't say whether proportions are by weight or by volume. Here they're by volume.
-- Should a run clear out an earlier run's pictures? Here it deletes nothing. So after a change of
-  depths, or a run that fails or is killed, the folder can hold pictures of two slabs.
-- Should the usual depths grow with the chips? Here they stop at 6 mm, where 30 mm chunks show only
-  about half of their share.
-- Should a look that names a color with no chips be refused? Here it's accepted. If it names nothing
-  else, every depth ties, and the shallowest is recommended.
-- Should the sheet have a limit, or show less of a very large tile? Here it draws every chip at every
-  depth. With nearly 5,000,000 chips and six depths, it's 500 MB, and the run takes 1.8 GB of memory.
-- Should the sheet also say when a kind's share is too small for one chip? Here only the report does.
+None.
 
 ## Rules that must always hold
 1. No two chips overlap, and none sticks out of the slab.
@@ -24,6 +12,10 @@
 4. The pixel counts for cement and chips add up to the whole tile, and are the counts of that tile.
 5. The recommended depth is chosen from those counts, and no other depth is nearer the look.
 6. The same recipe always gives the same floor.
+7. After a run that succeeds, every tile in the folder is from its slab, or the user has been told
+   otherwise.
+8. The sheet tells of every missing kind that the report does.
+9. Each shape keeps its proportions.
 
 ## Other rules that a user would notice
 - The slab is wider than the tile by about one chip's length on each side, so that the tile's edges
@@ -32,10 +24,15 @@
 - Large chips are placed first. Flakes and shards lie nearly flat.
 - A chip that would stand taller than the slab is broken again at the same width, and laid flat if
   need be. So where the chips barely fit, they're somewhat thinner than usual, and more numerous.
-- Each kind gets its share of the volume to the nearest chip. It gets none only if the share is too
-  small for its smallest size, and the report then says so.
+- Each kind gets its share of the volume to the nearest chip, even where that leaves it well short.
+  It gets none only if the share is too small for its smallest size. The report then says so, unless
+  `fill` is 0, and the sheet has the same sentences in the same order, under its line on unplaced
+  chips. None is cut off or printed over anything: one that's too long goes on to further lines.
 - Kinds that have the same color name are one color in the counts and the look.
 - A look may leave colors out, and they then don't count. Its shares can't add up to over 100%.
+- A look that gives more than 0% to a color with no `chips` line, above or below it, is a mistake in
+  the recipe. The first such color in the look is named, and nothing is saved. A `chips` line counts
+  even if it gets no chips, as with `fill 0`.
 - Depths are sorted, and a repeat is cut once. One that goes through the slab is refused, unless it's
   one of the usual depths of a recipe with no `depths` line, which is just left out.
 - Printed shares are rounded so that they add up to 100%. The recommendation uses the exact counts.
@@ -47,6 +44,11 @@
 - The report is printed only after every picture has been saved.
 - A run replaces `sheet.svg` and its own depths' tiles. It leaves other files in the folder alone,
   including an earlier run's tiles of other depths. It fails if a picture would replace the recipe.
+- A run that succeeds names the folder's other tiles in one line on standard error, shallowest first,
+  or says there that the folder can't be listed. It still exits with 0. But if that line can't be
+  written, it exits with 3, to keep rule 7.
+- A tile is anything directly in the folder, even a folder or a link, whose name a run could have
+  given one. So `tile-02mm.ppm` isn't one, and nor is `tile-500mm.ppm`, as no slab is cut that deep.
 - SPEC.md gives no limits. Those on lengths keep the geometry exact. Those of 10,000 pixels a side
   and 5,000,000 chips keep a tile and the slab to about a gigabyte of memory each. The sheet takes
   more for each depth.
