@@ -34,7 +34,7 @@ Lengths are in millimeters, with up to two decimal places. Only `cement`, `color
 | `color NAME COLOR` | Names a color of stone, for the lines below it | |
 | `chips NAME SIZE SHAPE PARTS` | One kind of chip. SIZE is its width, or a range of widths, from 0.5 to 100. PARTS is its proportion by volume | |
 | `fill PERCENT` | How much of the mix's volume is chips | 50 |
-| `look NAME PERCENT` | The share of the floor that a color, or `cement`, should have. Give as many as matter | Each one's share of the mix |
+| `look NAME PERCENT` | The share of the floor that a color, or `cement`, should have. Give as many as matter. A color needs a `chips` line to be given more than 0% | Each one's share of the mix |
 | `depths MM...` | How far to grind | 0.5 1 2 3 4 6 |
 | `thickness MM` | The slab's thickness, from 1 to 500 | Twice the largest size, and at least 10 |
 | `tile MM` | A tile's side, from 1 to 2000 | 200 |
@@ -69,8 +69,9 @@ about points that are 0.01 mm apart.
 | A picture is saved only after a check that its name doesn't lead to the recipe. | Another program could move a file between the check and the save. |
 | A run uses no clock, and no random numbers from outside. | That the same recipe gives the same files is only tested, on one machine. |
 
-Reading the recipe is only tested, except that its depths are proved to be in order and inside the
-slab. Measuring out chips of its sizes, shapes and proportions is only tested.
+Reading the recipe is only tested, apart from two things that are proved of one that's accepted: its
+depths are in order and inside the slab, and its look asks for no color that has no kind of chip.
+Measuring out chips of its sizes, shapes and proportions is only tested.
 
 It isn't proved that a run finishes. Indexes, overflow and the ranges of lengths are checked at run
 time wherever the compiler can't prove them, and a check that fails stops the program.

@@ -249,6 +249,56 @@ test "a picture is never saved over the recipe" with scenarios {
   })
 }
 
+// Runs a recipe that has these lines, and the colors rosso and verde, into the folder "out".
+fn run_mix(lines: Str) -> CommandResult {
+  write_file("mix", "cement #e0e0e0\ncolor rosso #e02020\ncolor verde #20e020\npixels 10\n{lines}")
+  run_command("mix --out out")
+}
+
+test "a look that asks for a color with no chips is refused, and nothing is saved" with scenarios {
+  (lines, name) = each(
+    ("look verde 20%", "verde"),
+    ("color nero #202020\nlook cement 60%\nlook verde 0%\nlook nero 0.01%\nlook rosso 30%", "nero"),
+  )
+
+  with_tool(() => {
+    expect run_mix("chips rosso 4-8 chunk 1\nfill 30\ntile 20\n{lines}") == CommandResult {
+      exit_code: 1,
+      stderr: "terrazzo: mix: the look asks for `{name}`, but no `chips` line uses that color\n",
+    }
+
+    scenarios.main_host().edit_disk(disk => { expect not disk.is_folder("out") })
+  })
+}
+
+test "a look may give 0% to a color with no chips, and more to one that gets none" with scenarios {
+  report = """
+    Slab: 46 x 46 x 20 mm, seed 1
+
+    Chips  Size   Shape  Mixed  Placed  Unplaced
+    rosso  10 mm  chunk      0       0         0
+
+    Every chip was placed.
+
+    Pixels in a tile of 20 x 20 mm
+    Depth  cement  rosso  verde  Total
+     1 mm     100      0      0    100
+     3 mm     100      0      0    100
+
+    Visible share
+    Depth  cement  rosso  verde  Points off
+     1 mm  100.0%   0.0%   0.0%       25.00
+     3 mm  100.0%   0.0%   0.0%       25.00
+
+    Requested look: rosso 25%, verde 0%
+    Recommended depth: 1 mm, in tile-1mm.ppm
+
+    """
+
+  lines = "look rosso 25%\nlook verde 0%\nchips rosso 10 chunk 1\nfill 0\ntile 20\ndepths 1 3"
+  with_tool(() => { expect run_mix(lines) == CommandResult { stdout: report } })
+}
+
 test "each failure has its message and exit code" with scenarios {
   with_tool(() => {
     expect run_command("x -o out")

@@ -35,6 +35,15 @@ pub fn parse(text: Str) -> Recipe {
     every depth in result.depths { depth < result.thickness }
   }
 
+  // The look asks for no color that the mix lacks.
+  claim if succeeds {
+    every target in result.look {
+      if target.material != cement and target.share > 0 {
+        any kind in result.kinds { kind.material == target.material }
+      }
+    }
+  }
+
   // The cement's color, the thickness and the depths are placeholders until the end.
   var draft = Recipe {
     materials: [Material { name: "cement", color: colors.rgb(0, 0, 0) }],
@@ -143,6 +152,16 @@ fn complete(edit draft: Recipe, given: Set<Setting>) {
   if draft.look.sum(target => target.share.units) > Percent(100).units {
     fail Mistake { message: "the look's shares add up to more than 100%" }
   }
+
+  if draft.look.first_where(target => lacks_chips(target, draft.kinds)) is some(target) {
+    name = draft.materials[target.material].name
+    fail Mistake { message: "the look asks for `{name}`, but no `chips` line uses that color" }
+  }
+}
+
+fn lacks_chips(target: Target, kinds: [Kind]) -> Bool {
+  needs_chips = target.material != cement and target.share > 0
+  needs_chips and not kinds.any(kind => kind.material == target.material)
 }
 
 fn missing(setting: Setting) -> Mistake {

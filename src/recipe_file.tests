@@ -104,6 +104,34 @@ test "lines that don't go together are refused" {
     == "the look's shares add up to more than 100%"
 }
 
+const unused_colors = least + "color jade green\ncolor coal black\n"
+
+test "a look that asks for colors with no chips is refused, by the first one's name" {
+  (lines, name) = each(
+    ("look jade 0.01", "jade"),
+    ("look coal 5\nlook jade 50", "coal"),
+    ("look jade 5\nlook coal 50", "jade"),
+    ("look jade 0\nlook rust 5\nlook coal 5", "coal"),
+    ("look jade 5\nlook coal 5\nchips jade 3 chunk 1", "coal"),
+    ("look jade 5\nfill 0", "jade"),
+  )
+
+  expect complaint(unused_colors + lines)
+    == "the look asks for `{name}`, but no `chips` line uses that color"
+}
+
+test "a look may ask for the cement, for none of a color, or for one that has a `chips` line" {
+  lines = each(
+    "look cement 100",
+    "look jade 0",
+    "chips jade 3 chunk 1\nlook jade 20",
+    "look jade 20\nchips jade 3 chunk 1",
+    "look rust 20\nfill 0",
+  )
+
+  expect complaint(unused_colors + lines) == "accepted"
+}
+
 test "no line makes it panic" (setting: Setting, words: List<Text>, number: Int) {
   _ = complaint("{least}{setting.name} {words.join(" ")}")
   _ = complaint("{least}{setting.name} {number}")
