@@ -10,6 +10,10 @@ The folder gets a tile for each depth, such as `tile-3mm.ppm`, and `sheet.svg`, 
 by side in a browser. The printed report has the chips that couldn't be placed, by kind, each color's
 pixels and visible share at each depth, and the recommendation. examples/midnight.txt has every shape.
 
+A run deletes nothing. If the folder has tiles that it didn't write, it names them on standard error:
+
+    terrazzo: not from this run: tile-2mm.ppm, tile-10mm.ppm
+
 It exits with 1 for a mistake in the recipe, 2 for a wrong option or a recipe that can't be read, and
 3 if something couldn't be written.
 
@@ -66,6 +70,7 @@ about points that are 0.01 mm apart.
 | By those counts, no depth is nearer the look than the recommended one, and every shallower one is further. With no `look`, the aim is each color's share of the mix, to within 0.01 of a point. | Naming that depth in the report and the sheet is only tested. |
 | The sheet is drawn from that slab and those counts. | All that it draws is only tested. Its floors are compared with the tiles pixel for pixel, and its bars and ticks are measured. |
 | Once it has read a recipe, a run exits with 0 only if it got as far as the report, and no picture failed to be saved. | What's printed is only tested, and so is each failure's exit code. |
+| A run succeeds without a warning only if it listed the folder, and found no tile of a depth that it didn't cut. | Telling a tile's name from any other is only tested, and so is what the warning says. It goes by names, so it can't tell if another run replaces its tiles while it's running. |
 | A picture is saved only after a check that its name doesn't lead to the recipe. | Another program could move a file between the check and the save. |
 | A run uses no clock, and no random numbers from outside. | That the same recipe gives the same files is only tested, on one machine. |
 

@@ -5,6 +5,8 @@
 import cli
 import io
 import system
+import unix { Stderr }
+import ./leftovers
 import ./mix { LooseChip }
 import ./paint
 import ./pour { Pour }
@@ -72,7 +74,14 @@ claim before io.save(path, _, _) {
 // The recipe's seed is the only source of chance, and nothing is read or saved in another way.
 claim never uses Clock
 claim never uses Random
-claim never uses files except [io.read_text, io.is_same_file, io.make_folders, io.save]
+
+claim never uses files except [
+  io.read_text,
+  io.is_same_file,
+  io.list_names,
+  io.make_folders,
+  io.save,
+]
 
 spec fn is_read(recipe: Recipe) -> Bool {
   last recipe_file.parse returned parsed and identical(recipe, parsed)
@@ -105,6 +114,15 @@ fn run(options: Options) {
   // It can't succeed without getting as far as the report, or if the output was lost.
   claim if succeeds { report.describe called and io.with_stdout returned _ }
 
+  // It only succeeds without a warning if it listed the folder, and found no other run's tile.
+  claim if succeeds {
+    is_clean = last recipe_file.parse returned parsed and any io.list_names(folder) returned names {
+      folder == options.out.path() and leftovers.among(names, parsed.depths).is_empty()
+    }
+
+    is_clean or Stderr.write returned :done
+  }
+
   recipe = read_recipe(options.recipe)
   chips = mix.measure(recipe) catch _ {
     message = "the slab would need over {mix.max_chips.with_commas()} chips. Use a smaller tile or a thinner slab"
@@ -114,6 +132,8 @@ fn run(options: Options) {
   publish(recipe, chips, options.out.path(), options.recipe) catch io.Error(e) {
     fail Failure { trouble: :write_failed, message: "{e}" }
   }
+
+  point_out_leftovers(options.out.path(), recipe.depths)
 }
 
 fn publish(recipe: Recipe, chips: [LooseChip], folder: Path, source: cli.File) {
@@ -153,6 +173,25 @@ fn save_picture(path: Path, picture: [u8], source: cli.File) {
   }
 
   io.save(path, picture)
+}
+
+fn point_out_leftovers(folder: Path, own: [Depth]) {
+  names = io.list_names(folder) catch e {
+    warn("can't list the folder, so it may have tiles that aren't from this run: {e}")
+    return
+  }
+
+  others = leftovers.among(names, own)
+  if not others.is_empty() {
+    warn("not from this run: {others.map(depth => report.tile_name(depth)).join(", ")}")
+  }
+}
+
+// A log would hide a failed write, and the run would then succeed without having told anyone.
+fn warn(message: Str) {
+  if Stderr.write("terrazzo: {message}\n") is not :done {
+    fail Failure { trouble: :write_failed, message }
+  }
 }
 
 fn tile_path(folder: Path, depth: Depth) -> Path { "{folder}/{report.tile_name(depth)}" }

@@ -1,4 +1,5 @@
 // These tests run the real main on a simulated machine.
+import file_details
 import server/scenarios {
   CommandResult, read_file, read_file_bytes, run_command, start_command, write_file,
 }
@@ -202,7 +203,13 @@ test "a second run replaces its own pictures, and leaves other files alone" with
     expect run_command("floor -o out").exit_code == 0
     earlier = read_file_bytes("out/tile-1mm.ppm") else panic("it wasn't saved")
 
-    expect run_command("other -o out") == run_command("other -o fresh")
+    first_run = run_command("other -o fresh")
+    expect first_run.stderr == ""
+    expect run_command("other -o out") == CommandResult {
+      ..first_run,
+      stderr: "terrazzo: not from this run: tile-0mm.ppm, tile-1mm.ppm\n",
+    }
+
     expect read_file_bytes("out/tile-1mm.ppm") == earlier
     for name in ["sheet.svg", "tile-0.05mm.ppm", "tile-0.5mm.ppm", "tile-3mm.ppm"] {
       expect read_file_bytes("fresh/{name}") is some(fresh)
@@ -297,6 +304,97 @@ test "a look may give 0% to a color with no chips, and more to one that gets non
 
   lines = "look rosso 25%\nlook verde 0%\nchips rosso 10 chunk 1\nfill 0\ntile 20\ndepths 1 3"
   with_tool(() => { expect run_mix(lines) == CommandResult { stdout: report } })
+}
+
+test "a run names the tiles that an earlier mix left in its folder" with scenarios {
+  first_report = """
+    Slab: 46 x 46 x 20 mm, seed 1
+
+    Chips  Size   Shape  Mixed  Placed  Unplaced
+    rosso  10 mm  chunk      0       0         0
+
+    Every chip was placed.
+
+    Pixels in a tile of 20 x 20 mm
+    Depth  cement  rosso  verde  Total
+     2 mm     100      0      0    100
+     3 mm     100      0      0    100
+    10 mm     100      0      0    100
+
+    Visible share
+    Depth  cement  rosso  verde  Points off
+     2 mm  100.0%   0.0%   0.0%        0.00
+     3 mm  100.0%   0.0%   0.0%        0.00
+    10 mm  100.0%   0.0%   0.0%        0.00
+
+    No look was requested, so aiming for the mix itself: cement 100%, rosso 0%, verde 0%
+    Recommended depth: 2 mm, in tile-2mm.ppm
+
+    """
+
+  second_report = """
+    Slab: 42 x 42 x 20 mm, seed 1
+
+    Chips  Size   Shape  Mixed  Placed  Unplaced
+    verde  10 mm  block      0       0         0
+
+    Every chip was placed.
+
+    Pixels in a tile of 20 x 20 mm
+    Depth  cement  rosso  verde  Total
+     3 mm     100      0      0    100
+     4 mm     100      0      0    100
+
+    Visible share
+    Depth  cement  rosso  verde  Points off
+     3 mm  100.0%   0.0%   0.0%        0.00
+     4 mm  100.0%   0.0%   0.0%        0.00
+
+    No look was requested, so aiming for the mix itself: cement 100%, rosso 0%, verde 0%
+    Recommended depth: 3 mm, in tile-3mm.ppm
+
+    """
+
+  with_tool(() => {
+    expect run_mix("chips rosso 10 chunk 1\nfill 0\ntile 20\ndepths 10 2 3")
+      == CommandResult { stdout: first_report }
+
+    expect run_mix("chips verde 10 block 1\nfill 0\ntile 20\ndepths 3 4") == CommandResult {
+      stdout: second_report,
+      stderr: "terrazzo: not from this run: tile-2mm.ppm, tile-10mm.ppm\n",
+    }
+  })
+}
+
+test "a tile is whatever lies directly in the folder under a tile's name" with scenarios {
+  with_tool(() => {
+    for name in ["tile-02mm.ppm", "notes.txt", "old/tile-2mm.ppm"] { write_file("out/{name}", "") }
+    quiet = run_command("floor -o out")
+    expect quiet.exit_code == 0 and quiet.stderr == ""
+
+    write_file("out/tile-40mm.ppm/notes.txt", "")
+    expect run_command("floor -o out")
+      == CommandResult { ..quiet, stderr: "terrazzo: not from this run: tile-40mm.ppm\n" }
+  })
+}
+
+test "a run says so if its folder can be written but not listed" with scenarios {
+  with_tool(() => {
+    usual = run_command("floor -o out")
+    scenarios.main_host().run_function(() => file_details.chmod("out", 0o300))
+    expect run_command("floor -o out") == CommandResult {
+      stdout: usual.stdout,
+      stderr: "terrazzo: can't list the folder, so it may have tiles that aren't from this run: \"out\": access is denied\n",
+    }
+  })
+}
+
+test "a run that fails doesn't list other tiles" with scenarios {
+  with_tool(() => {
+    for name in ["tile-5mm.ppm", "sheet.svg/in_the_way"] { write_file("out/{name}", "") }
+    expect run_command("floor -o out")
+      == CommandResult { exit_code: 3, stderr: "terrazzo: \"out/sheet.svg\": it's a folder\n" }
+  })
 }
 
 test "each failure has its message and exit code" with scenarios {

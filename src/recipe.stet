@@ -5,11 +5,13 @@ import ./shapes { Shape }
 // Its `units` are those of a Coordinate.
 pub type Millimeters = Decimal(2)
 
+pub const max_thickness: Millimeters = 500
+
 // These keep the slab within a Coordinate's range, and a chip many units wide.
 pub type ChipSize = Millimeters where 0.5 <= it <= 100
 pub type TileSize = Millimeters where 1 <= it <= 2000
-pub type Thickness = Millimeters where 1 <= it <= 500
-pub type Depth = Millimeters where 0 <= it <= 500
+pub type Thickness = Millimeters where 1 <= it <= max_thickness
+pub type Depth = Millimeters where 0 <= it <= max_thickness
 pub type Resolution = Int where 1 <= it <= 10_000
 
 pub type Percent = Decimal(2)

@@ -37,6 +37,19 @@ if [ -c /dev/full ]; then
   expect_text err 'the disk is full'
 fi
 
+# Other runs' tiles are all named, however many there are and whatever else is in the folder.
+seq -f 'tile-%g.25mm.ppm' 0 499 > others
+(cd again && touch $(cat ../others) "$(printf 'tile-\377mm.ppm')" && ln -s nowhere tile-499.99mm.ppm)
+echo "terrazzo: not from this run: $(sed 's/$/, /' others | tr -d '\n')tile-499.99mm.ppm" > warning
+expect_exit 0 "$PROGRAM" floor --out again
+diff first_report out
+diff warning err
+
+# A run doesn't succeed if it couldn't tell of them.
+if [ -c /dev/full ]; then
+  expect_exit 3 sh -c '"$0" floor --out again 2> /dev/full' "$PROGRAM"
+fi
+
 # The smallest slab, overfilled.
 printf 'cement ivory\ncolor rust red\nchips rust 0.5 flake 1\nfill 100\n' > least
 printf 'tile 1\nthickness 1\npixels 1\ndepths 0 0.99\n' >> least
