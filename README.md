@@ -9,6 +9,7 @@ that slab to several depths, and recommends the depth that's nearest the look yo
 The folder gets a tile for each depth, such as `tile-3mm.ppm`, and `sheet.svg`, which shows them side
 by side in a browser. The printed report has the chips that couldn't be placed, by kind, each color's
 pixels and visible share at each depth, and the recommendation. examples/midnight.txt has every shape.
+If a kind's share is less than one chip, the report and the sheet both say so.
 
 A run deletes nothing. If the folder has tiles that it didn't write, it names them on standard error:
 
@@ -68,7 +69,7 @@ about points that are 0.01 mm apart.
 | The shares add up to 100%, and each is within 0.1 of a point of its count's exact share. Points off are right to the nearest 0.01. | Putting them in the report and the sheet is only tested. |
 | A saved PPM has the pixels that were counted for its depth, in order. Each one's red, green and blue are within 15, out of 255, of the color that it's counted as. | The text of its header and the spelling of its name are only tested. |
 | By those counts, no depth is nearer the look than the recommended one, and every shallower one is further. With no `look`, the aim is each color's share of the mix, to within 0.01 of a point. | Naming that depth in the report and the sheet is only tested. |
-| The sheet is drawn from that slab and those counts. | All that it draws is only tested. Its floors are compared with the tiles pixel for pixel, and its bars and ticks are measured. |
+| The sheet is drawn from that slab and those counts, and from the same mix as the report. | All that it draws is only tested. Its floors are compared with the tiles pixel for pixel, its sentences on missing kinds with the report's, and its bars and ticks are measured. |
 | Once it has read a recipe, a run exits with 0 only if it got as far as the report, and no picture failed to be saved. | What's printed is only tested, and so is each failure's exit code. |
 | A run succeeds without a warning only if it listed the folder, and found no tile of a depth that it didn't cut. | Telling a tile's name from any other is only tested, and so is what the warning says. It goes by names, so it can't tell if another run replaces its tiles while it's running. |
 | A picture is saved only after a check that its name doesn't lead to the recipe. | Another program could move a file between the check and the save. |

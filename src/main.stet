@@ -58,12 +58,13 @@ claim before paint.ppm(painted, slab, recipe) {
   is_read(recipe) and is_poured(slab) and last tile.cut returned latest and latest == painted
 }
 
-// The sheet and the report get the pour and the counts just as they came out.
-claim before sheet.svg(recipe, poured, found) { is_outcome(recipe, poured, found) }
+// The sheet and the report get the mix, the pour and the counts just as they came out.
+claim before sheet.svg(recipe, mixed, poured, found) {
+  is_outcome(recipe, poured, found) and is_measured(mixed)
+}
 
 claim before report.describe(recipe, mixed, poured, found) {
-  is_outcome(recipe, poured, found)
-    and any mix.measure(_, _) returned measured { identical(mixed, measured) }
+  is_outcome(recipe, poured, found) and is_measured(mixed)
 }
 
 // Nothing is saved over the file that the recipe came from, by whatever name.
@@ -85,6 +86,10 @@ claim never uses files except [
 
 spec fn is_read(recipe: Recipe) -> Bool {
   last recipe_file.parse returned parsed and identical(recipe, parsed)
+}
+
+spec fn is_measured(chips: [LooseChip]) -> Bool {
+  any mix.measure(_, _) returned measured { identical(chips, measured) }
 }
 
 spec fn is_poured(slab: Slab) -> Bool {
@@ -162,7 +167,7 @@ fn publish(recipe: Recipe, chips: [LooseChip], folder: Path, source: cli.File) {
     save_picture(tile_path(folder, tile.depth), paint.ppm(tile, poured.slab, recipe), source)
   })
 
-  save_picture(sheet_path(folder), sheet.svg(recipe, poured, found), source)
+  save_picture(sheet_path(folder), sheet.svg(recipe, chips, poured, found), source)
   io.with_stdout(print => print(report.describe(recipe, chips, poured, found)))
 }
 

@@ -4,7 +4,7 @@ import server/scenarios {
   CommandResult, read_file, read_file_bytes, run_command, start_command, write_file,
 }
 import ./helpers { rows_of }
-import ./pictures { read_panels, read_ppm }
+import ./pictures { read_panels, read_ppm, read_tags }
 import ./shapes { Shape }
 
 const small_floor: Str = """
@@ -394,6 +394,46 @@ test "a run that fails doesn't list other tiles" with scenarios {
     for name in ["tile-5mm.ppm", "sheet.svg/in_the_way"] { write_file("out/{name}", "") }
     expect run_command("floor -o out")
       == CommandResult { exit_code: 3, stderr: "terrazzo: \"out/sheet.svg\": it's a folder\n" }
+  })
+}
+
+test "the saved sheet tells of each missing kind that the report does" with scenarios {
+  report = """
+    Slab: 124 x 124 x 50 mm, seed 1
+
+    Chips  Size      Shape  Mixed  Placed  Unplaced
+    rosso  40 mm     chunk      0       0         0
+    verde  30-40 mm  block      0       0         0
+
+    Every chip was placed.
+    In a slab this small, the share of rosso 40 mm is less than one chip.
+    In a slab this small, the share of verde 30-40 mm is less than one chip.
+
+    Pixels in a tile of 20 x 20 mm
+    Depth  cement  rosso  verde  Total
+     3 mm     100      0      0    100
+
+    Visible share
+    Depth  cement  rosso  verde  Points off
+     3 mm  100.0%   0.0%   0.0%        0.20
+
+    No look was requested, so aiming for the mix itself: cement 99.9%, rosso 0.05%, verde 0.05%
+    Recommended depth: 3 mm, in tile-3mm.ppm
+
+    """
+
+  kinds = "chips rosso 40 chunk 1\nchips verde 30-40 block 1"
+  with_tool(() => {
+    expect run_mix("{kinds}\nfill 0.1\nthickness 50\ntile 20\ndepths 3")
+      == CommandResult { stdout: report }
+
+    tags = read_tags(read_file("out/sheet.svg") else panic("it wasn't saved"))
+    expect tags.filter(tag => tag.name == "text").map(tag => tag.text)[2..6] == [
+      "Every chip was placed.",
+      "In a slab this small, the share of rosso 40 mm is less than one chip.",
+      "In a slab this small, the share of verde 30-40 mm is less than one chip.",
+      "3 mm",
+    ]
   })
 }
 

@@ -35,25 +35,33 @@ fn tally_of(kind: Size, mixed: [LooseChip], pour: Pour) -> Tally {
 fn describe_pour(recipe: Recipe, mixed: [LooseChip], pour: Pour) -> Text {
   side = mm(Millimeters.units(pour.slab.bounds.high.x))
   var rows: List<List<Text>> = [["Chips", "Size", "Shape", "Mixed", "Placed", "Unplaced"]]
-  var warnings = ""
   for index, kind in recipe.kinds {
     name = recipe.materials[kind.material].name
     tally = tally_of(index, mixed, pour)
-    if tally.mixed == 0 and recipe.fill > 0 {
-      warnings.add(
-        "In a slab this small, the share of {name} {describe_size(kind)} is less than one chip.\n"
-      )
-    }
-
     rows.push(
       [name, describe_size(kind), kind.shape.name]
         + [tally.mixed, tally.placed, tally.unplaced].map(count => count.with_commas())
     )
   }
 
+  warnings = describe_missing(recipe, mixed).map(sentence => "{sentence}\n").join("")
   "Slab: {side} x {side} x {mm(recipe.thickness)} mm, seed {recipe.seed}\n\n"
     + table_of(rows, labels: 3)
     + "\n{describe_unplaced(recipe, pour)}\n{warnings}"
+}
+
+// Returns a sentence for each kind that has a share of the mix, but got no chips.
+pub fn describe_missing(recipe: Recipe, mixed: [LooseChip]) -> List<Text> {
+  var sentences = List<Text>()
+  for index, kind in recipe.kinds {
+    if recipe.fill == 0 or mixed.any(chip => chip.kind == index) { continue }
+    name = recipe.materials[kind.material].name
+    sentences.push(
+      "In a slab this small, the share of {name} {describe_size(kind)} is less than one chip."
+    )
+  }
+
+  sentences
 }
 
 fn describe_size(kind: Kind) -> Text {

@@ -2,8 +2,10 @@
 import colors { Color }
 import markup
 import unicode
+import unicode/wrapping
 import ./geometry { Bounds, Point }
 import ./look
+import ./mix { LooseChip }
 import ./outline { outline }
 import ./paint
 import ./pour { Pour }
@@ -23,18 +25,22 @@ const font_size = 14
 const least_name_width = 105
 const most_name_width = 235
 const share_width = 65
+const unplaced_baseline = 102
+const warning_letter_width = 6
 
-pub fn svg(recipe: Recipe, pour: Pour, survey: Survey) -> Text {
+pub fn svg(recipe: Recipe, mixed: [LooseChip], pour: Pour, survey: Survey) -> Text {
   count = survey.exposures.size
   columns = if count <= 4 { 2 } else { 3 }
   panel_height = tile_side + caption_height + line_height * recipe.materials.size + gap / 2
   width = gap + columns * (tile_side + gap)
-  height = heading_height + count.ceil_div(columns) * panel_height + gap / 2
+  warnings = draw_warnings(report.describe_missing(recipe, mixed), width - 2 * gap)
+  panels_top = heading_height + warnings.size * line_height
+  height = panels_top + count.ceil_div(columns) * panel_height + gap / 2
 
   var panels = List<Html>()
   for index, exposure in survey.exposures {
     x = gap + index % columns * (tile_side + gap)
-    y = heading_height + index / columns * panel_height
+    y = panels_top + index / columns * panel_height
     floor = draw_floor(recipe, pour.slab, exposure.depth)
     caption = draw_caption(recipe, exposure, index == survey.recommended)
     panels.push("<g transform=\"translate({x} {y})\">\n{floor}{caption}</g>\n")
@@ -47,13 +53,52 @@ pub fn svg(recipe: Recipe, pour: Pour, survey: Survey) -> Text {
     <rect width="{width}" height="{height}" fill="#ffffff"/>
     <text x="{gap}" y="56" font-size="28">Grind this mix to {best} mm</text>
     <text x="{gap}" y="82" fill="#6b655e">Each tile is the same {side} × {side} mm of one slab, ground to a different depth. Green ticks mark the shares to aim for.</text>
-    <text x="{gap}" y="102" fill="#6b655e">{report.describe_unplaced(recipe, pour)}</text>
-    {panels}</svg>
+    <text x="{gap}" y="{unplaced_baseline}" fill="#6b655e">{report.describe_unplaced(recipe, pour)}</text>
+    {warnings}{panels}</svg>
 
     """
 
   picture.text()
 }
+
+// Returns each line of the sentences, which go under the one on unplaced chips. A line is told how
+// wide to be, so that it stays within `room` in any font.
+fn draw_warnings(sentences: [Text], room: Int) -> List<Html> {
+  var lines = List<Html>()
+  for index, line in sentences.flat_map(sentence => wrap(sentence, room)) {
+    y = unplaced_baseline + (index + 1) * line_height
+    width = min(warning_width(line), room)
+    lines.push(
+      "<text x=\"{gap}\" y=\"{y}\" textLength=\"{width}\" lengthAdjust=\"spacingAndGlyphs\" fill=\"#6b655e\">{line}</text>\n"
+    )
+  }
+
+  lines
+}
+
+// Breaks a sentence at its spaces, and inside a name that's longer than a line. Only a single
+// character can be left wider than `room`.
+fn wrap(sentence: Str, room: Int) -> List<Text> {
+  var lines = List<Text>()
+  for words in wrapping.at_spaces(sentence, F64(room), text => F64(warning_width(text))) {
+    var line = "", used = 0
+    for letter in unicode.graphemes(words) {
+      if used > 0 and used + warning_width(letter) > room {
+        lines.push(line)
+        (line, used) = ("", 0)
+      }
+
+      line.add(letter)
+      used += warning_width(letter)
+    }
+
+    lines.push(line)
+  }
+
+  lines
+}
+
+fn warning_width(text: Str) -> Int { unicode.display_width(text) * warning_letter_width }
 
 // The inner picture uses the slab's own coordinates, and hides what's outside the tile.
 fn draw_floor(recipe: Recipe, slab: Slab, depth: Depth) -> Html {

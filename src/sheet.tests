@@ -7,7 +7,7 @@ import ./tile { cut }
 
 fn sheet_for(recipe: Recipe) -> Text {
   pour = poured(recipe)
-  svg(recipe, pour, survey(recipe, pour.slab, _ => {}))
+  svg(recipe, mix.measure(recipe), pour, survey(recipe, pour.slab, _ => {}))
 }
 
 test "each depth has a panel, and only the recommended one is marked" {
@@ -70,7 +70,7 @@ fn panels_of_two_chips(lines: Str) -> List<Panel> {
   var pour = poured(Recipe { ..recipe, fill: 0 })
   expect pour.slab.place(diamond(at(850, 850, 400), 300, kind: 1))
   expect pour.slab.place(diamond(at(1250, 1250, 200), 200, kind: 0))
-  read_panels(svg(recipe, pour, survey(recipe, pour.slab, _ => {})))
+  read_panels(svg(recipe, mix.measure(recipe), pour, survey(recipe, pour.slab, _ => {})))
 }
 
 test "a caption has its own depth's shares as numbers and bars, and the look as ticks" {
@@ -156,7 +156,69 @@ test "the sheet owns up to chips that are missing from it" {
   expect sheet_for(small_recipe("chips rust 9 block 1\nthickness 4")).contains("be placed, which")
 }
 
+// Returns the lines under the one on unplaced chips. Expects that they and the panels keep clear
+// of each other, and inside the sheet.
+fn read_warnings(sheet: Str) -> List<Text> {
+  tags = read_tags(sheet)
+  view = numbers(tags[0].get("viewBox"))
+  page = flat_area(view[0], view[1], view[2], view[3])
+  heading_end = tags.find_where(tag => tag.name == "g") else panic("it has no panels")
+  heading = tags[..heading_end].filter(tag => tag.name == "text")
+  expect heading[2].text.contains("placed")
+
+  // Letters reach at most 14 pixels above their baseline, and 4 below it.
+  var bottom = heading[2].number("y") + 4.0
+  for line in heading[3..] {
+    (top, width) = (line.number("y") - 14.0, line.number("textLength"))
+    expect top > bottom and page.encloses(flat_area(line.number("x"), top, width, 18.0))
+    expect width >= 6.0 * F64(unicode.grapheme_count(line.text))  // It's wide enough to read.
+    bottom = top + 18.0
+  }
+
+  // The recommended panel's frame stands 9 pixels outside it.
+  for panel in read_panels(sheet) {
+    expect F64(panel.area().low.y - 9) > bottom and page.encloses(panel.area())
+  }
+
+  heading[3..].map(line => line.text)
+}
+
+test "the sheet has the report's sentences on missing kinds, in order, however many there are" {
+  count = each(0, 1, 2, 60)
+  traces = List.filled_by(count, index => "chips coal {90 - index} block 0.01")
+  recipe = small_recipe("""
+    chips rust {each(8, 20)} block 100
+    {traces.join("\n")}
+    fill 20
+    thickness 12
+    depths {each("1", "1 2 3 4 5")}
+    """)
+
+  (mixed, pour) = (mix.measure(recipe), poured(recipe))
+  found = survey(recipe, pour.slab, _ => {})
+  printed = report.describe(recipe, mixed, pour, found)
+  sentences = printed.lines().filter(line => line.ends_with("less than one chip."))
+  expect sentences.size == count
+  expect read_warnings(svg(recipe, mixed, pour, found)).join("\n") == sentences.join("\n")
+}
+
+test "no sentence is cut off or hides anything, whatever its name's length or script" {
+  name = each("W", "e\u{301}", "石", "\u{1100}").repeat(each(1, 37, 80, 81, 140, 141, 1500))
+  kinds = "color {name} red\nchips {name} 40 chunk 1\nchips rust 30 block 1\nfill 0.01"
+  lines = read_warnings(sheet_for(small_recipe("{kinds}\ndepths {each("1", "1 2 3 4 5")}")))
+  sentences = "In a slab this small, the share of {name} 40 mm is less than one chip."
+    + "In a slab this small, the share of rust 30 mm is less than one chip."
+  expect lines.join("").replace(" ", "") == sentences.replace(" ", "")
+  expect not lines.any(line => line.starts_with("\u{301}"))
+}
+
+test "no kind is missing from a mix that's meant to have no chips" {
+  expect read_warnings(sheet_for(small_recipe("chips rust 4 block 1\nfill 0"))).is_empty()
+}
+
 test "a name can't add markup" {
+  expect sheet_for(small_recipe("color <b>&c red\nchips <b>&c 40 chunk 1\nfill 0.01"))
+    .contains("the share of &lt;b&gt;&amp;c 40 mm")
   expect sheet_for(small_recipe("color <b>&c red\nchips rust 5 chunk 1"))
     .contains(">&lt;b&gt;&amp;c<")
 }
