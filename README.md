@@ -46,8 +46,17 @@ Lengths are in millimeters, with up to two decimal places. Only `cement`, `color
 | `pixels COUNT` | Pixels along that side, up to 10000 | 1000 |
 | `seed NUMBER` | Another number gives another pour of the same mix | 1 |
 
-The shapes are `chunk` (crushed stone), `block` (nearly cubes), `flake` (thin plates, such as shell),
-`shard` (long splinters) and `pebble` (tumbled).
+Each shape has a usual length and thickness, given here as multiples of its width. A chip starts as a
+box within 20% of those, and then its sides lean and its corners break off. The last two columns are
+what finished chips measure on average, from tip to tip and where they're thinnest.
+
+| Shape | What it's like | Length | Thickness | Longest | Thinnest |
+|-|-|-|-|-|-|
+| `chunk` | Crushed stone | 1.3 | 0.85 | 1.5 | 0.72 |
+| `block` | Nearly cubes | 1.1 | 0.95 | 1.6 | 0.83 |
+| `flake` | Thin plates, such as shell | 1.3 | 0.25 | 1.4 | 0.24 |
+| `shard` | Long splinters | 3 | 0.7 | 2.4 | 0.63 |
+| `pebble` | Tumbled stone | 1.3 | 0.8 | 1.3 | 0.78 |
 
 A depth's *points off* is the sum of the differences between its shares and the look's, in percentage
 points. The depth with the fewest is recommended, and a tie goes to the shallowest.

@@ -437,6 +437,34 @@ test "the saved sheet tells of each missing kind that the report does" with scen
   })
 }
 
+test "20 mm shards are too thick for an 8 mm slab" with scenarios {
+  report = """
+    Slab: 320 x 320 x 8 mm, seed 1
+
+    Chips  Size   Shape  Mixed  Placed  Unplaced
+    rosso  20 mm  shard     26       0        26
+
+    26 chips couldn't be placed, which would have filled 20.2% of the slab.
+
+    Pixels in a tile of 200 x 200 mm
+    Depth  cement  rosso  verde  Total
+     4 mm     100      0      0    100
+
+    Visible share
+    Depth  cement  rosso  verde  Points off
+     4 mm  100.0%   0.0%   0.0%       40.00
+
+    No look was requested, so aiming for the mix itself: cement 80%, rosso 20%, verde 0%
+    Recommended depth: 4 mm, in tile-4mm.ppm
+
+    """
+
+  with_tool(() => {
+    expect run_mix("chips rosso 20 shard 1\nfill 20\nthickness 8\ntile 200\ndepths 4")
+      == CommandResult { stdout: report }
+  })
+}
+
 test "each failure has its message and exit code" with scenarios {
   with_tool(() => {
     expect run_command("x -o out")

@@ -28,11 +28,44 @@ test "a stone holds its center, and is about as large as was asked" (shape: Shap
   expect 0.02e9 < broken.volume < 4e9
 
   // Its width lies between its narrowest and widest measures, as nearly as the axes can tell.
-  measures = List.filled_by(axis_count, axis => {
-    F64(broken.stone.high[axis] - broken.stone.low[axis]) / axis_vector(axis).length()
-  })
-
+  measures = measures_of(broken.stone)
   expect measures.any(measure => measure < 1150.0) and measures.any(measure => measure > 980.0)
+}
+
+// What calipers would read along each axis.
+fn measures_of(stone: Stone) -> List<F64> {
+  List.filled_by(axis_count, axis => {
+    F64(stone.high[axis] - stone.low[axis]) / axis_vector(axis).length()
+  })
+}
+
+// README.md's figures: the usual length and thickness, and then the longest and thinnest measures.
+table documented(shape: Shape) -> (F64, F64, F64, F64) {
+  :chunk  => (1.3, 0.85, 1.5, 0.72)
+  :block  => (1.1, 0.95, 1.6, 0.83)
+  :flake  => (1.3, 0.25, 1.4, 0.24)
+  :shard  => (3.0, 0.7, 2.4, 0.63)
+  :pebble => (1.3, 0.8, 1.3, 0.78)
+}
+
+test "each shape has the usual length and thickness that README.md gives" {
+  shape = each(Shape.all)
+  (length, thickness, _, _) = documented(shape)
+  expect shape.length == length and shape.thickness == thickness
+}
+
+test "finished stones measure what README.md says, however they lie" {
+  (shape, lie) = (each(Shape.all), each(Lie.all))
+  var rng = random.new(1), mean_longest = 0.0, mean_thinnest = 0.0
+  for _ in 0..200 {
+    measures = measures_of(shape.break_stone(1000.0, edit rng, lie).stone).sorted_by(size => size)
+    mean_longest += measures[axis_count - 1] / 1000.0 / 200.0
+    mean_thinnest += measures[0] / 1000.0 / 200.0
+  }
+
+  (_, _, longest, thinnest) = documented(shape)
+  expect 0.95 < mean_longest / longest < 1.05
+  expect 0.95 < mean_thinnest / thinnest < 1.05
 }
 
 // The average of a stone's height over its longer side, as its box measures them.
