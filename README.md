@@ -64,6 +64,13 @@ points. The depth with the fewest is recommended, and a tie goes to the shallowe
 Chips of one size fill about 30% to 40% of a slab, and a mix of large and fine ones about 60%. If many
 are unplaced, add finer chips or lower `fill`. A real pour may pack more tightly than this.
 
+The usual depths stop at 6 mm, since floors are seldom ground deeper. Large chips show less than their
+share at those depths: 30 mm chunks show only about half of theirs at 6 mm.
+
+The sheet has no size limit. It takes about 100 bytes for each chip that shows at each depth, which is
+about 1 MB for the examples. With nearly 5,000,000 chips, the most that a slab may have, and six
+depths, it's 500 MB, and the run takes 1.8 GB of memory. More depths make it larger still.
+
 ## What's proved, and what's tested
 
 The proofs start from the recipe as it was read, and the chips as they were measured out. They're
