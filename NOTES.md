@@ -5,8 +5,8 @@ None.
 
 ## Rules that must always hold
 1. No two chips overlap, and none sticks out of the slab.
-2. No chip goes missing: each one in the mix is either in the slab or reported as unplaced, under
-   its own kind.
+2. No chip goes missing: each one that's mixed or sprinkled is either in the slab or reported as
+   unplaced, under its own kind.
 3. Every depth cuts the same slab, and a tile shows just what's in the slab at that depth. The sheet
    shows the same floor as the tiles.
 4. The pixel counts for cement and chips add up to the whole tile, and are the counts of that tile.
@@ -14,25 +14,34 @@ None.
 6. The same recipe always gives the same floor.
 7. After a run that succeeds, every tile in the folder is from its slab, or the user has been told
    otherwise.
-8. The sheet tells of every missing kind that the report does.
-9. Each shape keeps its proportions.
+8. The sheet tells of every missing kind that the report does, and of every kind that's ground away.
+9. Each shape keeps its proportions, whether it's mixed or sprinkled.
+10. Every sprinkled chip either touches the surface or is reported as unplaced.
+11. Changing only `fill` or the mix's parts moves no sprinkled chip.
 
 ## Other rules that a user would notice
 - The slab is wider than the tile by about one chip's length on each side, so that the tile's edges
   look like its middle. The numbers of chips in the report are for the whole slab.
-- No chip stands above the surface, so a depth of 0 is nearly all cement, and small chips show first.
-- Large chips are placed first. Flakes and shards lie nearly flat.
+- No chip stands above the surface, so a depth of 0 shows little but cement and the faces of sprinkled
+  chips. Of the mix, small chips show first.
+- Sprinkled chips are placed first and then the mix, each from the largest volume to the smallest.
+  Mixed flakes and shards lie nearly flat.
+- A sprinkled chip is rolled flush: the face that's broadest for the chip's height is level with the
+  surface. It starts as a box of just its shape's usual proportions, as a mixed one that's laid flat does.
 - A chip that would stand taller than the slab is broken again at the same width, and laid flat if
   need be. So where the chips barely fit, they're somewhat thinner than usual, and more numerous.
 - Each kind gets its share of the volume to the nearest chip, even where that leaves it well short.
   It gets none only if the share is too small for its smallest size. The report then says so, unless
-  `fill` is 0, and the sheet has the same sentences in the same order, under its line on unplaced
-  chips. None is cut off or printed over anything: one that's too long goes on to further lines.
+  it's a mixed kind and `fill` is 0. The sheet has the same sentences in the same order, under its line
+  on unplaced chips, and then those on chips that are ground away. None is cut off or printed over
+  anything: one that's too long goes on to further lines.
+- A sprinkled chip whose lowest point is just at the recommended depth is ground away.
+- `fill` leaves out all the volume that the rates ask for, even if some of those chips are unplaced.
 - Kinds that have the same color name are one color in the counts and the look.
 - A look may leave colors out, and they then don't count. Its shares can't add up to over 100%.
-- A look that gives more than 0% to a color with no `chips` line, above or below it, is a mistake in
-  the recipe. The first such color in the look is named, and nothing is saved. A `chips` line counts
-  even if it gets no chips, as with `fill 0`.
+- A look that gives more than 0% to a color with no `chips` or `sprinkle` line, above or below it, is
+  a mistake in the recipe. The first such color in the look is named, and nothing is saved. A line
+  counts even if it gets no chips, as with `fill 0`.
 - Depths are sorted, and a repeat is cut once. One that goes through the slab is refused, unless it's
   one of the usual depths of a recipe with no `depths` line, which is just left out.
 - Printed shares are rounded so that they add up to 100%. The recommendation uses the exact counts.
@@ -50,6 +59,6 @@ None.
 - A tile is anything directly in the folder, even a folder or a link, whose name a run could have
   given one. So `tile-02mm.ppm` isn't one, and nor is `tile-500mm.ppm`, as no slab is cut that deep.
 - SPEC.md gives no limits. Those on lengths keep the geometry exact. Those of 10,000 pixels a side
-  and 5,000,000 chips keep a tile and the slab to about a gigabyte of memory each. The sheet takes
-  more for each depth.
+  and 5,000,000 chips, mixed and sprinkled together, keep a tile and the slab to about a gigabyte of
+  memory each. The sheet takes more for each depth.
 - In a recipe, a comment is a line that starts with `#`, or what follows a `#` that stands by itself.
