@@ -1,8 +1,9 @@
 // Angular solids, and whether two of them touch.
 //
-// Every face of every stone is square to one of a fixed set of axes, so a stone is described by how
-// far it reaches along each of them. Two chips are apart if there's a gap between them along any
-// axis, and the axis along which they overlap least is the shortest way to pull them apart.
+// Every face of every stone is level or square to one of a fixed set of axes, so a stone is
+// described by its box and by how far it reaches along each of them. Two chips are apart if there's
+// a gap between them along any axis, and the axis along which they overlap least is the shortest
+// way to pull them apart.
 import math { pi }
 import vectors { Vec3, vec3 }
 import ./geometry { Bounds, Point, rounded }

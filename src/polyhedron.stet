@@ -43,6 +43,16 @@ fn Plane.square(self, radius: F64) -> Polygon {
   [center + across + up, center - across + up, center - across - up, center + across - up]
 }
 
+// Returns what the other planes leave of the one at `index`. It may be cut short beyond `radius`.
+pub fn face_of(planes: [Plane], index: Size, radius: F64) -> Polygon {
+  var face = planes[index].square(2.0 * radius)
+  for other_index, other in planes {
+    if other_index != index { face = other.clip(face) }
+  }
+
+  face
+}
+
 pub data Polyhedron { corners: List<Vec3<F64>>, volume: F64 }
 
 // Returns what the planes leave around the origin, or none if that reaches as far as `radius`.
@@ -50,10 +60,7 @@ pub data Polyhedron { corners: List<Vec3<F64>>, volume: F64 }
 pub fn Polyhedron.between(planes: [Plane], radius: F64) -> Polyhedron? {
   var corners = List<Vec3<F64>>(), volume = 0.0
   for index, plane in planes {
-    var face = plane.square(2.0 * radius)
-    for other_index, other in planes {
-      if other_index != index { face = other.clip(face) }
-    }
+    face = face_of(planes, index, radius)
 
     // Each face is the base of a pyramid whose tip is at the origin.
     volume += area(face) * plane.distance / 3.0

@@ -3,7 +3,7 @@ import math { tau }
 import random { Rng }
 import vectors { Vec3, vec3 }
 import ./chip { Stone, axis_count, axis_vector }
-import ./polyhedron { Plane, Polyhedron }
+import ./polyhedron { Plane, Polyhedron, area, face_of }
 
 // A stone starts as a box, whose length and thickness are given as multiples of its width. Each
 // side leans by up to `skew`, and then `cuts` more faces take off corners and edges. Troweling lays
@@ -19,28 +19,78 @@ pub table Shape | length: F64 | thickness: F64 | skew: F64 | cuts: Int | tilt: F
 // No corner is further from a stone's center than this many times its width.
 const max_radius = 2.0
 
+// Faces that haven't met this far out never make a stone. Until it's scaled, one is about 2 wide.
+const max_reach = 4.0 * max_radius
+
 // `volume` is in cubic units.
 pub data BrokenStone { stone: Stone, volume: F64 }
 
 // A stone that's laid flat has its shape's usual proportions, or trying again and again would pick
-// out the thinnest ones.
-pub type Lie = any | flat
+// out the thinnest ones. So does one that's rolled flush, which also has a level face on top.
+pub type Lie = any | flat | flush
 
 // Returns a stone that's `width` units wide, and is turned the way that it will lie in the slab.
 pub fn Shape.break_stone(self, width: F64, edit rng: Rng, lie: Lie = :any) -> BrokenStone {
-  (max_tilt, variety) = if lie is :flat { (0.0, 0.0) } else { (@tilt, 0.2) }
   loop {
-    frame = random_frame(max_tilt, edit rng)
+    rough = match lie {
+      :any => @tumble(@tilt, 0.2, edit rng)
+      :flat => @tumble(0.0, 0.0, edit rng)
+      :flush => @tumble(0.0, 0.0, edit rng).rolled(edit rng) else continue
+    }
 
     // Leaning sides sometimes meet in a long spike, which a real stone would lose.
-    solid =
-      Polyhedron.between(@random_faces(frame, variety, edit rng), 4.0 * max_radius) else continue
-    scale = width / width_of(solid.corners, frame.across)
-    corners = solid.corners.map(corner => corner * scale)
+    solid = Polyhedron.between(rough.faces, max_reach) else continue
+    scale = width / width_of(solid.corners, rough.across)
+    var corners = solid.corners.map(corner => corner * scale)
+    if lie is :flush { lower_to_whole_unit(edit corners) }
     if corners.any(corner => corner.length() > max_radius * width) { continue }
 
     return BrokenStone { stone: Stone.around(corners), volume: solid.volume * scale.powi(3) }
   }
+}
+
+// A stone before it's scaled, and the direction of its width.
+data RoughStone { faces: List<Plane>, across: Vec3<F64> }
+
+fn Shape.tumble(self, max_tilt: F64, variety: F64, edit rng: Rng) -> RoughStone {
+  up = nearest_axis(random_direction(max_tilt.to_radians().cos(), edit rng))
+  frame = random_frame(up, edit rng)
+  RoughStone { faces: @random_faces(frame, variety, edit rng), across: frame.across }
+}
+
+// Turning a stone skews it a little, since its faces have to fit the axes again. Taking the best of
+// a few spins keeps a block square, and more would leave them all pointing the same way.
+const spins_tried = 4
+
+// Turns the stone so that the face that's broadest for its height is level, and on top. Returns
+// none if the stone has a spike.
+fn RoughStone.rolled(self, edit rng: Rng) -> RoughStone? {
+  corners = (try Polyhedron.between(@faces, max_reach)).corners
+  flatness = List.filled_by(@faces.size, index => {
+    area(face_of(@faces, index, max_reach)) / width_of(corners, @faces[index].normal).powi(2)
+  })
+
+  top = flatness.find_max_by(each => each) else panic("a stone has faces")
+
+  // These are ways for the slab to lie around the stone. Its z runs down from the top face.
+  frames = List.filled_by(spins_tried, _ => random_frame(-@faces[top].normal, edit rng))
+  slab = frames.max_by(frame => @fit(frame)) else panic("a spin was tried")
+  RoughStone {
+    faces: @faces.map(face => Plane { ..face, normal: level_or_axis(slab.local(face.normal)) }),
+    across: slab.local(@across),
+  }
+}
+
+// This is larger the less that the faces have to turn to meet the frame's axes.
+fn RoughStone.fit(self, frame: Frame) -> F64 {
+  @faces.map(face => frame.local(face.normal)).sum(normal => level_or_axis(normal).dot(normal))
+}
+
+// A stone's box is rounded outward, which would leave a film of cement over its top. So this puts
+// the top a hair below a whole unit.
+fn lower_to_whole_unit(edit corners: [Vec3<F64>]) {
+  top = corners.min_by(corner => corner.z)?.z else panic("a stone has corners")
+  for edit corner in corners { corner.z += top.ceil() - top + 1e-6 }
 }
 
 fn width_of(corners: [Vec3<F64>], direction: Vec3<F64>) -> F64 {
@@ -56,8 +106,11 @@ fn width_of(corners: [Vec3<F64>], direction: Vec3<F64>) -> F64 {
 // The directions of a stone's length, width and thickness.
 data Frame { along: Vec3<F64>, across: Vec3<F64>, up: Vec3<F64> }
 
-fn random_frame(max_tilt: F64, edit rng: Rng) -> Frame {
-  up = nearest_axis(random_direction(max_tilt.to_radians().cos(), edit rng))
+fn Frame.local(self, direction: Vec3<F64>) -> Vec3<F64> {
+  vec3(direction.dot(@along), direction.dot(@across), direction.dot(@up))
+}
+
+fn random_frame(up: Vec3<F64>, edit rng: Rng) -> Frame {
   level = up.unit_perpendicular() else panic("an axis isn't zero")
   spin = tau * rng.float()
   along = level * spin.cos() + up.cross(level) * spin.sin()
@@ -82,6 +135,13 @@ fn nearest_axis(direction: Vec3<F64>) -> Vec3<F64> {
   if axis.dot(direction) < 0.0 { -axis } else { axis }
 }
 
+// A face may also be level, since a Stone ends at the top and bottom of its box.
+fn level_or_axis(direction: Vec3<F64>) -> Vec3<F64> {
+  axis = nearest_axis(direction)
+  vertical = vec3(0.0, 0.0, if direction.z < 0.0 { -1.0 } else { 1.0 })
+  if vertical.dot(direction) > axis.dot(direction) { vertical } else { axis }
+}
+
 // The stone's length and thickness differ from its shape's by up to the fraction `variety`.
 fn Shape.random_faces(self, frame: Frame, variety: F64, edit rng: Rng) -> List<Plane> {
   radii = vec3(@length * vary(variety, edit rng), 1.0, @thickness * vary(variety, edit rng))
@@ -101,7 +161,7 @@ fn Shape.random_faces(self, frame: Frame, variety: F64, edit rng: Rng) -> List<P
   directions.map(direction => {
     normal =
       nearest_axis(frame.along * direction.x + frame.across * direction.y + frame.up * direction.z)
-    local = vec3(normal.dot(frame.along), normal.dot(frame.across), normal.dot(frame.up))
+    local = frame.local(normal)
     Plane { normal, distance: (local * radii).length() * vary(0.04 + @skew / 5.0, edit rng) }
   })
 }
