@@ -14,12 +14,12 @@ pub fn wanted(recipe: Recipe) -> List<Target> {
   if not recipe.look.is_empty() { return recipe.look }
   var parts = List.filled(recipe.materials.size, 0)
   for index, kind in recipe.kinds {
-    invariant parts.sum() == recipe.kinds[..index].sum(each => each.parts.units)
+    invariant parts.sum() == recipe.kinds[..index].sum(each => each.parts().units)
     invariant every material, amount in parts {
       amount == parts_of(material, recipe.kinds[..index])
     }
 
-    parts[kind.material] += kind.parts.units
+    parts[kind.material] += kind.parts().units
   }
 
   var shares = Percent(recipe.fill).split_by_weights(parts) else panic("a recipe has chips")
@@ -30,13 +30,13 @@ pub fn wanted(recipe: Recipe) -> List<Target> {
 // Whether this is the material's share of the mix's volume, to within a hundredth of a point.
 spec fn is_as_mixed(target: Target, recipe: Recipe) -> Bool {
   if target.material == cement { return target.share.units + recipe.fill.units == 10_000 }
-  all_parts = recipe.kinds.sum(kind => kind.parts.units)
+  all_parts = recipe.kinds.sum(kind => kind.parts().units)
   parts = parts_of(target.material, recipe.kinds)
   -all_parts < target.share.units * all_parts - recipe.fill.units * parts < all_parts
 }
 
 spec fn parts_of(material: Int, kinds: [Kind]) -> Int {
-  kinds.sum(kind => if kind.material == material { kind.parts.units } else { 0 })
+  kinds.sum(kind => if kind.material == material { kind.parts().units } else { 0 })
 }
 
 // How far a material is from its share, either way. Nothing is rounded: each pixel too many or too

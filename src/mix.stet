@@ -2,7 +2,7 @@
 import random
 import ./chip { Stone }
 import ./geometry { Coordinate, Point, rounded, units_per_mm }
-import ./recipe { Kind, Millimeters, Recipe }
+import ./recipe { Amount, Kind, Millimeters, Recipe, grams_per_liter }
 import ./shapes { BrokenStone, Lie }
 
 type Margin = Coordinate where it >= 0
@@ -31,6 +31,11 @@ pub fn slab_volume(recipe: Recipe) -> F64 {
   F64(corner.x * corner.y * corner.z)
 }
 
+// The volume of this many kilograms of stone on each square meter of a slab with this far corner.
+fn sprinkled_volume(corner: Point, rate: Amount) -> F64 {
+  F64(corner.x * corner.y) * F64(1000 * rate.units) / F64(grams_per_liter)
+}
+
 // A chip that has no place yet. `kind` is a position in the recipe's `kinds`.
 pub data LooseChip { kind: Size, stone: Frozen<Stone>, volume: F64 }
 
@@ -45,15 +50,30 @@ pub data TooManyChips {}
 const stones_per_kind = 400
 
 // Returns the recipe's chips, from the largest to the smallest. Each kind has its share of the
-// volume, to the nearest chip.
+// mix, or its rate, to the nearest chip.
 pub fn measure(recipe: Recipe, limit: Size = max_chips) -> List<LooseChip> {
-  all_parts = F64(recipe.kinds.sum(kind => kind.parts.units))
-  chip_volume = slab_volume(recipe) * F64(recipe.fill.units) / 10_000.0
+  all_parts = F64(recipe.kinds.sum(kind => kind.parts().units))
+  corner = far_corner(recipe)
+  mix_volume = slab_volume(recipe) - sprinkled_volume(corner, recipe.total_rate())
+  chip_volume = mix_volume * F64(recipe.fill.units) / 10_000.0
 
-  var chips = List<LooseChip>()
+  // Mixed and sprinkled kinds count their streams apart, so that neither changes the other's
+  // stones.
+  var chips = List<LooseChip>(), mixed_stream = 0, sprinkled_stream = 0
   for index, kind in recipe.kinds {
-    var rng = random.stream(recipe.seed, index + 1)
-    var volume_left = chip_volume * F64(kind.parts.units) / all_parts
+    (stream, volume) = match kind.dose {
+      :mixed(parts) => {
+        mixed_stream += 1
+        (mixed_stream, chip_volume * F64(parts.units) / all_parts)
+      }
+      :sprinkled(rate) => {
+        sprinkled_stream -= 1
+        (sprinkled_stream, sprinkled_volume(corner, rate))
+      }
+    }
+
+    var rng = random.stream(recipe.seed, stream)
+    var volume_left = volume
     var largest = kind.largest
     first = chips.size
     loop {

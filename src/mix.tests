@@ -117,3 +117,28 @@ test "chips of any shape and size lie flat enough for a slab a little thicker th
   heights = measure(recipe).map(chip => chip.stone.bounds.high.z - chip.stone.bounds.low.z)
   expect heights.size > 30 and heights.count(height => height > recipe.thickness.units) == 0
 }
+
+test "sprinkled chips widen the slab too" {
+  expect margin(sample("chips rust 5 chunk 1\nsprinkle rust 4 shard 1")) == 1200
+}
+
+test "each sprinkled kind has its rate, and the mix fills its share of what's left" {
+  // These rates are layers of 1 and 2 mm, which leave 7 mm for the mix.
+  chips = measure(sample("""
+    sprinkle rust 3-5 chunk 2.7
+    chips rust 4 block 3
+    sprinkle rust 5 flake 5.4
+    chips rust 3 chunk 1
+    fill 40
+    """))
+
+  for kind, layer in [100.0, 210.0, 200.0, 70.0] {
+    volumes = chips.filter(chip => chip.kind == kind).map(chip => chip.volume)
+    expect (volumes.sum() - layer * 5400.0 * 5400.0).abs() <= volumes[0] / 2.0
+  }
+}
+
+test "sprinkled chips count toward the limit" {
+  recipe = sample("chips rust 8 chunk 1\nsprinkle rust 8 chunk 3")
+  expect measure(recipe, measure(recipe).size - 1) fails TooManyChips {}
+}

@@ -18,6 +18,10 @@ pub type Percent = Decimal(2)
 pub type Share = Percent where 0 <= it <= 100
 pub type Amount = Decimal(2)
 pub type Parts = Amount where 0 < it <= 1_000_000
+pub type Rate = Amount where 0 < it <= 100  // Kilograms per square meter.
+
+// What all stone weighs. A liter covers a square meter to a depth of 1 mm.
+pub const grams_per_liter = 2700
 
 // The cement, or one color of chip.
 pub data Material { name: Text, color: Color }
@@ -25,17 +29,30 @@ pub data Material { name: Text, color: Color }
 // The cement's position in a recipe's `materials`.
 pub const cement = 0
 
+// How a kind gets into the slab, and how much of it there is.
+pub type Dose = mixed(Parts) | sprinkled(Rate)
+
 // One kind of chip. Several kinds may be of the same material.
-pub data Kind { material: Size, smallest: ChipSize, largest: ChipSize, shape: Shape, parts: Parts }
+pub data Kind { material: Size, smallest: ChipSize, largest: ChipSize, shape: Shape, dose: Dose }
   where smallest <= largest
+
+pub fn Kind.is_sprinkled(self) -> Bool { @dose is :sprinkled(_) }
+
+pub fn Kind.parts(self) -> Amount {
+  if @dose is :mixed(parts) { parts } else { 0 }
+}
+
+pub fn Kind.rate(self) -> Amount {
+  if @dose is :sprinkled(rate) { rate } else { 0 }
+}
 
 // The share of the floor that the client wants a material to have.
 pub data Target { material: Size, share: Share }
 
 pub data Recipe {
   materials: List<Material>,
-  kinds: List<Kind>,
-  fill: Share,  // How much of the mix's volume is chips.
+  kinds: List<Kind>,  // Both mixed and sprinkled, in the order of their lines.
+  fill: Share,        // How much of the mix's volume is chips.
   thickness: Thickness,
   tile: TileSize,
   pixels: Resolution,   // Along each side of a tile.
@@ -49,5 +66,7 @@ pub spec fn Recipe.has_ordered_depths(self) -> Bool {
     every earlier in @depths[..index] { earlier < depth }
   }
 }
+
+pub fn Recipe.total_rate(self) -> Amount { @kinds.sum(kind => kind.rate()) }
 
 pub fn mm(length: Millimeters) -> Text { length.text().without_trailing_zeros() }

@@ -1,8 +1,8 @@
 // Reads a recipe, which has a setting on each line. README.md describes them.
 import colors { Color }
 import ./recipe {
-  Amount, ChipSize, Depth, Kind, Material, Millimeters, Parts, Percent, Recipe, Resolution, Share,
-  Target, Thickness, TileSize, cement, mm,
+  Amount, ChipSize, Depth, Dose, Kind, Material, Millimeters, Parts, Percent, Rate, Recipe,
+  Resolution, Share, Target, Thickness, TileSize, cement, grams_per_liter, mm,
 }
 import ./shapes { Shape }
 
@@ -12,17 +12,18 @@ pub data RecipeError { line: Int?, message: Text }
 // A mistake whose line isn't known yet.
 data Mistake { message: Text }
 
-table Setting | usage: Str                    | can_repeat: Bool {
-  cement      | "cement COLOR"                | false
-  color       | "color NAME COLOR"            | true
-  chips       | "chips NAME SIZE SHAPE PARTS" | true
-  fill        | "fill PERCENT"                | false
-  thickness   | "thickness MM"                | false
-  tile        | "tile MM"                     | false
-  pixels      | "pixels COUNT"                | false
-  depths      | "depths MM..."                | false
-  look        | "look NAME PERCENT"           | true
-  seed        | "seed NUMBER"                 | false
+table Setting | usage: Str                      | can_repeat: Bool {
+  cement      | "cement COLOR"                  | false
+  color       | "color NAME COLOR"              | true
+  chips       | "chips NAME SIZE SHAPE PARTS"   | true
+  sprinkle    | "sprinkle NAME SIZE SHAPE RATE" | true
+  fill        | "fill PERCENT"                  | false
+  thickness   | "thickness MM"                  | false
+  tile        | "tile MM"                       | false
+  pixels      | "pixels COUNT"                  | false
+  depths      | "depths MM..."                  | false
+  look        | "look NAME PERCENT"             | true
+  seed        | "seed NUMBER"                   | false
 }
 
 const usual_depths: List<Depth> = [0.5, 1, 2, 3, 4, 6]
@@ -35,7 +36,7 @@ pub fn parse(text: Str) -> Recipe {
     every depth in result.depths { depth < result.thickness }
   }
 
-  // The look asks for no color that the mix lacks.
+  // The look asks for no color that's neither mixed nor sprinkled.
   claim if succeeds {
     every target in result.look {
       if target.material != cement and target.share > 0 {
@@ -103,7 +104,10 @@ fn apply(edit draft: Recipe, setting: Setting, values: [Str]) {
       draft.materials.push(Material { name, color: read_color(color) })
     }
     (:chips, [name, size, shape, parts]) => {
-      draft.kinds.push(read_kind(find_material(draft, name), size, shape, parts))
+      draft.kinds.push(read_kind(find_material(draft, name), size, shape, () => read_parts(parts)))
+    }
+    (:sprinkle, [name, size, shape, rate]) => {
+      draft.kinds.push(read_kind(find_material(draft, name), size, shape, () => read_rate(rate)))
     }
     (:fill, [share]) => draft.fill = read_share(share)
     (:thickness, [word]) => {
@@ -135,7 +139,8 @@ fn apply(edit draft: Recipe, setting: Setting, values: [Str]) {
 // Fills in what depends on other lines, and checks the lines against each other.
 fn complete(edit draft: Recipe, given: Set<Setting>) {
   if not given.has(:cement) { fail missing(:cement) }
-  largest = draft.kinds.map(kind => kind.largest).max() else fail missing(:chips)
+  if not given.has(:chips) { fail missing(:chips) }
+  largest = draft.kinds.map(kind => kind.largest).max() else panic("a `chips` line adds a kind")
   if not given.has(:thickness) { draft.thickness = max(largest * 2, 10) }
   if not given.has(:depths) {
     draft.depths = usual_depths.filter(depth => depth < draft.thickness)
@@ -146,6 +151,12 @@ fn complete(edit draft: Recipe, given: Set<Setting>) {
   if draft.depths.first_where(depth => depth >= draft.thickness) is some(depth) {
     fail Mistake {
       message: "grinding {mm(depth)} mm would go through a slab of {mm(draft.thickness)} mm",
+    }
+  }
+
+  if 1000 * draft.total_rate().units >= grams_per_liter * draft.thickness.units {
+    fail Mistake {
+      message: "the `sprinkle` rates would fill the whole slab of {mm(draft.thickness)} mm",
     }
   }
 
@@ -182,7 +193,13 @@ fn find_material(draft: Recipe, name: Str) -> Size {
     else fail Mistake { message: "`{name}` needs a `color` line above this one" }
 }
 
-fn read_kind(material: Size, size: Str, shape_name: Str, parts: Str) -> Kind {
+// The dose is read last, so that a line's first mistake is the one that's reported.
+fn read_kind(
+  material: Size,
+  size: Str,
+  shape_name: Str,
+  read_dose: fn() -> Dose fails Mistake,
+) -> Kind {
   if material == cement {
     fail Mistake { message: "chips can't be made of the cement" }
   }
@@ -194,8 +211,7 @@ fn read_kind(material: Size, size: Str, shape_name: Str, parts: Str) -> Kind {
 
   shape = Shape.from_name(shape_name)
     else fail misfit(shape_name, "one of {Shape.all.map(each => each.name).join(", ")}")
-  amount = read_parts(parts) else fail misfit(parts, "from 0.01 to 1000000 parts, in hundredths")
-  Kind { material, smallest, largest, shape, parts: amount }
+  Kind { material, smallest, largest, shape, dose: read_dose() }
 }
 
 const chip_sizes: Str = "a size or a range from 0.5 to 100 mm, such as 6-9.5"
@@ -204,7 +220,15 @@ fn read_chip_size(word: Str) -> ChipSize? {
   ChipSize.of(try Millimeters.read(word.trim_suffix("mm")))
 }
 
-fn read_parts(word: Str) -> Parts? { Parts.of(try Amount.read(word)) }
+fn read_parts(word: Str) -> Dose {
+  if Amount.read(word) is some(amount) and Parts.of(amount) is some(parts) { return :mixed(parts) }
+  fail misfit(word, "from 0.01 to 1000000 parts, in hundredths")
+}
+
+fn read_rate(word: Str) -> Dose {
+  if Amount.read(word) is some(amount) and Rate.of(amount) is some(rate) { return :sprinkled(rate) }
+  fail misfit(word, "from 0.01 to 100 kg per square meter, in hundredths")
+}
 
 fn read_length(word: Str) -> Millimeters {
   Millimeters.read(word.trim_suffix("mm"))

@@ -8,6 +8,7 @@ test "every setting is read" {
 
     color coal black
     chips coal 2mm flake 0.5
+    sprinkle coal 8-10mm pebble 1.25
     chips rust 6-9.5mm shard 3
     fill 42.5%
     thickness 12
@@ -26,8 +27,9 @@ test "every setting is read" {
       Material { name: "coal", color: colors.rgb(0, 0, 0) },
     ],
     kinds: [
-      Kind { material: 2, smallest: 2, largest: 2, shape: :flake, parts: 0.5 },
-      Kind { material: 1, smallest: 6, largest: 9.5, shape: :shard, parts: 3 },
+      Kind { material: 2, smallest: 2, largest: 2, shape: :flake, dose: :mixed(0.5) },
+      Kind { material: 2, smallest: 8, largest: 10, shape: :pebble, dose: :sprinkled(1.25) },
+      Kind { material: 1, smallest: 6, largest: 9.5, shape: :shard, dose: :mixed(3) },
     ],
     fill: 42.5,
     thickness: 12,
@@ -46,6 +48,7 @@ test "a setting that's left out has the value that README.md gives" {
 test "the usual thickness follows the chips, and the usual depths follow the thickness" {
   expect parse(least).thickness == 19 and parse(least).depths == [0.5, 1, 2, 3, 4, 6]
   expect parse(least.replace("6-9.5", "1")).thickness == 10
+  expect parse(least + "sprinkle rust 8-12 flake 1").thickness == 24
   expect parse(least + "thickness 3").depths == [0.5, 1, 2]
 }
 
@@ -80,6 +83,14 @@ test "a mistake on a line is reported with its number" {
     ("chips rust -3 chunk 1", "`-3` has to be a size or a range"),
     ("chips rust 3 star 1", "`star` has to be one of chunk, block, flake, shard, pebble"),
     ("chips rust 3 chunk 0", "`0` has to be from 0.01 to 1000000 parts"),
+    ("sprinkle jade 3 chunk 1", "`jade` needs a `color` line above this one"),
+    ("sprinkle cement 3 chunk 1", "chips can't be made of the cement"),
+    ("sprinkle rust 3 chunk", "write this line as `sprinkle NAME SIZE SHAPE RATE`"),
+    ("sprinkle rust 9-6 chunk 0", "`9-6` has to be written with the smaller size first"),
+    ("sprinkle rust 3 star 1", "`star` has to be one of chunk, block, flake, shard, pebble"),
+    ("sprinkle rust 3 chunk 0", "`0` has to be from 0.01 to 100 kg per square meter"),
+    ("sprinkle rust 3 chunk 100.01", "`100.01` has to be from 0.01 to 100 kg per square meter"),
+    ("sprinkle rust 3 chunk 1.005", "`1.005` has to be from 0.01 to 100 kg per square meter"),
     ("fill 100.01", "`100.01` has to be from 0 to 100%"),
     ("thickness 0", "`0` has to be from 1 to 500 mm"),
     ("tile 2000.01", "`2000.01` has to be from 1 to 2000 mm"),
@@ -96,12 +107,23 @@ test "a mistake on a line is reported with its number" {
 test "lines that don't go together are refused" {
   expect complaint("") == "the recipe needs a line `cement COLOR`"
   expect complaint("cement gray") == "the recipe needs a line `chips NAME SIZE SHAPE PARTS`"
+  expect complaint(least.replace("chips", "sprinkle")) == complaint("cement gray")
   expect complaint(least + "depths 19") == "grinding 19 mm would go through a slab of 19 mm"
   expect complaint(least + "look rust 5\nlook rust 6")
     == "5: the look already has a share for `rust`"
   expect complaint(least + "look rust 50\nlook cement 50") == "accepted"
   expect complaint(least + "look rust 50\nlook cement 50.01")
     == "the look's shares add up to more than 100%"
+}
+
+test "rates that together would fill the slab are refused" {
+  half = least + "thickness 10\nsprinkle rust 5 chunk 13.5\n"
+  expect complaint(half + "sprinkle rust 3 flake {each("0.01", "13.49")}") == "accepted"
+  expect complaint(half + "sprinkle rust 3 flake {each("13.5", "100")}")
+    == "the `sprinkle` rates would fill the whole slab of 10 mm"
+
+  // These chips make the slab 40 mm thick.
+  expect complaint(least + "sprinkle rust 20 chunk 100") == "accepted"
 }
 
 const unused_colors = least + "color jade green\ncolor coal black\n"
@@ -120,12 +142,13 @@ test "a look that asks for colors with no chips is refused, by the first one's n
     == "the look asks for `{name}`, but no `chips` line uses that color"
 }
 
-test "a look may ask for the cement, for none of a color, or for one that has a `chips` line" {
+test "a look may ask for the cement, for none of a color, or for one that's mixed or sprinkled" {
   lines = each(
     "look cement 100",
     "look jade 0",
     "chips jade 3 chunk 1\nlook jade 20",
     "look jade 20\nchips jade 3 chunk 1",
+    "look jade 20\nsprinkle jade 3 chunk 1",
     "look rust 20\nfill 0",
   )
 
@@ -136,4 +159,5 @@ test "no line makes it panic" (setting: Setting, words: List<Text>, number: Int)
   _ = complaint("{least}{setting.name} {words.join(" ")}")
   _ = complaint("{least}{setting.name} {number}")
   _ = complaint("{least}chips rust {number} chunk {number}")
+  _ = complaint("{least}sprinkle rust 5 chunk {number}")
 }
