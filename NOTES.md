@@ -27,7 +27,8 @@ None.
 - Sprinkled chips are placed first and then the mix, each from the largest volume to the smallest.
   Mixed flakes and shards lie nearly flat.
 - A sprinkled chip is rolled flush: the face that's broadest for the chip's height is level with the
-  surface. It starts as a box of just its shape's usual proportions, as a mixed one that's laid flat does.
+  surface. It starts as a box of just its shape's usual proportions, and never ends up under two thirds
+  of the usual thickness, however thin the slab.
 - A chip that would stand taller than the slab is broken again at the same width, and laid flat if
   need be. So where the chips barely fit, they're somewhat thinner than usual, and more numerous.
 - Each kind gets its share of the volume to the nearest chip, even where that leaves it well short.

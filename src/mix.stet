@@ -37,7 +37,7 @@ fn sprinkled_volume(corner: Point, rate: Amount) -> F64 {
 }
 
 // A chip that has no place yet. `kind` is a position in the recipe's `kinds`.
-pub data LooseChip { kind: Size, stone: Frozen<Stone>, volume: F64 }
+pub data LooseChip { kind: Size, stone: Frozen<Stone>, volume: F64, is_sprinkled: Bool }
 
 // A slab with this many takes minutes and a gigabyte, and a recipe can ask for a million times
 // more.
@@ -49,9 +49,16 @@ pub data TooManyChips {}
 // different height.
 const stones_per_kind = 400
 
-// Returns the recipe's chips, from the largest to the smallest. Each kind has its share of the
-// mix, or its rate, to the nearest chip.
+// Returns the sprinkled chips and then the mixed ones, each from the largest to the smallest. Each
+// kind has its share of the mix, or its rate, to the nearest chip.
 pub fn measure(recipe: Recipe, limit: Size = max_chips) -> List<LooseChip> {
+  claim if succeeds {
+    every chip in result {
+      recipe.kinds.get(chip.kind) is some(kind)
+        and chip.is_sprinkled == (kind.dose is :sprinkled(_))
+    }
+  }
+
   all_parts = F64(recipe.kinds.sum(kind => kind.parts().units))
   corner = far_corner(recipe)
   mix_volume = slab_volume(recipe) - sprinkled_volume(corner, recipe.total_rate())
@@ -79,7 +86,12 @@ pub fn measure(recipe: Recipe, limit: Size = max_chips) -> List<LooseChip> {
     loop {
       next = if chips.size - first < stones_per_kind {
         broken = break_stone(Kind { ..kind, largest }, recipe.thickness.units, edit rng)
-        LooseChip { kind: index, stone: Frozen.of(broken.stone), volume: broken.volume }
+        LooseChip {
+          kind: index,
+          stone: Frozen.of(broken.stone),
+          volume: broken.volume,
+          is_sprinkled: kind.is_sprinkled(),
+        }
       } else {
         chips[chips.size - stones_per_kind]
       }
@@ -98,22 +110,23 @@ pub fn measure(recipe: Recipe, limit: Size = max_chips) -> List<LooseChip> {
     }
   }
 
-  chips.sort_by(chip => -chip.volume)
+  chips.sort_by(chip => (not chip.is_sprinkled, -chip.volume))
   chips
 }
 
 // A chip that would stand taller than the slab is broken again at the same width: first lying as
-// its shape usually does, and then flat. If it's still too tall, it stays in the mix, to be
-// reported as unplaced.
+// its shape usually does, and then flat. A sprinkled one is always rolled flush. If it's still too
+// tall, it's kept, to be reported as unplaced.
 const tilted_chances = 12
 const flat_chances = 24
 
 fn break_stone(kind: Kind, max_height: Int, edit rng: random.Rng) -> BrokenStone {
   width = F64(rng.between(kind.smallest.units, kind.largest.units))
-  var broken = kind.shape.break_stone(width, edit rng)
+  (usual, lowest) = if kind.is_sprinkled() { (Lie.flush, Lie.flush) } else { (Lie.any, Lie.flat) }
+  var broken = kind.shape.break_stone(width, edit rng, usual)
   for chance in 0..tilted_chances + flat_chances {
     if broken.stone.bounds.high.z - broken.stone.bounds.low.z <= max_height { break }
-    lie: Lie = if chance < tilted_chances { :any } else { :flat }
+    lie = if chance < tilted_chances { usual } else { lowest }
     broken = kind.shape.break_stone(width, edit rng, lie)
   }
 

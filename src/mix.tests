@@ -142,3 +142,18 @@ test "sprinkled chips count toward the limit" {
   recipe = sample("chips rust 8 chunk 1\nsprinkle rust 8 chunk 3")
   expect measure(recipe, measure(recipe).size - 1) fails TooManyChips {}
 }
+
+test "sprinkled chips come before the mix, from the largest to the smallest" {
+  chips =
+    measure(sample("sprinkle rust 2-4 chunk 1\nchips rust 8 chunk 1\nsprinkle rust 3-5 flake 1"))
+  thrown = chips[..chips.count(chip => chip.kind != 1)]
+  expect thrown.size > 50 and thrown.all(chip => chip.kind != 1)
+  expect every index in 1..thrown.size { thrown[index - 1].volume >= thrown[index].volume }
+}
+
+test "sprinkled chips keep their bulk, even if they're too thick for the slab" {
+  shape = each(Shape.chunk, Shape.block, Shape.shard)
+  recipe = sample("sprinkle rust 3 {shape.name} 2.5\nchips rust 3 chunk 1\nfill 0")
+  chips = measure(Recipe { ..recipe, thickness: each(1, 10) })
+  expect 0.9 < bulk_ratio(chips, 0, shape, 300.0, 300.0) < 1.1
+}

@@ -1,5 +1,6 @@
 // Packs a mix's chips into a slab. Each is dropped at a random spot and nudged out of its
-// neighbors. Large chips should come first, so that the small ones fill the gaps.
+// neighbors. Sprinkled chips stay at the surface, and should come first. So should large ones, so
+// that the small ones fill the gaps.
 import random { Rng }
 import vectors { Vec3 }
 import ./chip { Chip }
@@ -34,9 +35,18 @@ pub fn pour(chips: [LooseChip], far_corner: Point, seed: Int) -> Pour {
 
   claim result.slab.bounds == Bounds { low: origin, high: far_corner }
 
+  // Only a kind that's mixed has chips that start below the surface.
+  claim every chip in result.slab.chips {
+    chip.bounds.low.z == 0
+      or any loose in chips { loose.kind == chip.kind and not loose.is_sprinkled }
+  }
+
   var slab = Slab(far_corner, cell_size(far_corner, chips.size)), unplaced = List<LooseChip>()
   var rng = random.stream(seed, 0), drops = most_drops
-  for loose in chips {
+  for index, loose in chips {
+    // A crowded surface says nothing about the room under it.
+    if index > 0 and chips[index - 1].is_sprinkled and not loose.is_sprinkled { drops = most_drops }
+
     if find_room(slab, loose, drops, edit rng) is some(center) {
       if slab.place(Chip(loose.kind, loose.stone, center)) {
         drops = most_drops
@@ -61,7 +71,12 @@ fn cell_size(far_corner: Point, chip_count: Size) -> Int {
 }
 
 fn find_room(slab: Slab, loose: LooseChip, drops: Int, edit rng: Rng) -> Point? {
-  allowed = try slab.bounds.room_for(loose.stone.bounds)
+  claim if loose.is_sprinkled and result is some(center) {
+    center.z + loose.stone.bounds.low.z == slab.bounds.low.z
+  }
+
+  var allowed = try slab.bounds.room_for(loose.stone.bounds)
+  if loose.is_sprinkled { allowed.high.z = allowed.low.z }
   for _ in 0..drops {
     start = Point {
       x: rng.between(allowed.low.x, allowed.high.x),
@@ -81,8 +96,14 @@ fn nudge(slab: Slab, loose: LooseChip, start: Point, allowed: Bounds) -> Point? 
   var center = start, last_strain = F64.infinity()
   for _ in 0..most_nudges {
     chip = Chip(loose.kind, loose.stone, center)
+
+    // The order of the pushes affects their rounding. It follows the slab's cells, whose size
+    // depends on the mix, and the mix mustn't move a sprinkled chip.
+    var neighbors = slab.chips_near(chip.bounds)
+    if loose.is_sprinkled { neighbors.sort() }
+
     var push = Vec3<F64>.zero(), strain = 0.0
-    for index in slab.chips_near(chip.bounds) {
+    for index in neighbors {
       escape = chip.escape_from(slab.chips[index]) else continue
       push += escape * overshoot
       strain += escape.length_squared()

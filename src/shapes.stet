@@ -22,6 +22,10 @@ const max_radius = 2.0
 // Faces that haven't met this far out never make a stone. Until it's scaled, one is about 2 wide.
 const max_reach = 4.0 * max_radius
 
+// A stone that's rolled flush is at least this fraction of its shape's usual thickness. A few break
+// much thinner, and a thin slab would otherwise be sprinkled with nothing but those.
+const least_flush_height = 2.0 / 3.0
+
 // `volume` is in cubic units.
 pub data BrokenStone { stone: Stone, volume: F64 }
 
@@ -42,7 +46,12 @@ pub fn Shape.break_stone(self, width: F64, edit rng: Rng, lie: Lie = :any) -> Br
     solid = Polyhedron.between(rough.faces, max_reach) else continue
     scale = width / width_of(solid.corners, rough.across)
     var corners = solid.corners.map(corner => corner * scale)
-    if lie is :flush { lower_to_whole_unit(edit corners) }
+    if lie is :flush {
+      height = width_of(corners, vec3(0.0, 0.0, 1.0))
+      if height < least_flush_height * @thickness * width { continue }
+      lower_to_whole_unit(edit corners)
+    }
+
     if corners.any(corner => corner.length() > max_radius * width) { continue }
 
     return BrokenStone { stone: Stone.around(corners), volume: solid.volume * scale.powi(3) }
