@@ -465,6 +465,68 @@ test "20 mm shards are too thick for an 8 mm slab" with scenarios {
   })
 }
 
+test "a sprinkled kind that gets no chips is pointed out, even with no fill" with scenarios {
+  lines = """
+    look verde 20%
+    chips rosso 4 chunk 1
+    sprinkle verde 40 shard 0.01
+    fill 0
+    tile 20
+    depths 1 3
+    """
+
+  report = """
+    Slab: 260 x 260 x 80 mm, seed 1
+
+    Chips  Size  Shape  Mixed  Placed  Unplaced
+    rosso  4 mm  chunk      0       0         0
+
+    Sprinkled  Size   Shape  Thrown  Placed  Unplaced
+    verde      40 mm  shard       0       0         0
+
+    Every chip was placed.
+    In a slab this small, the share of sprinkled verde 40 mm is less than one chip.
+
+    Pixels in a tile of 20 x 20 mm
+    Depth  cement  rosso  verde  Total
+     1 mm     100      0      0    100
+     3 mm     100      0      0    100
+
+    Visible share
+    Depth  cement  rosso  verde  Points off
+     1 mm  100.0%   0.0%   0.0%       20.00
+     3 mm  100.0%   0.0%   0.0%       20.00
+
+    Requested look: verde 20%
+    Recommended depth: 1 mm, in tile-1mm.ppm
+
+    """
+
+  with_tool(() => { expect run_mix(lines) == CommandResult { stdout: report } })
+}
+
+test "a bad sprinkle is a mistake in the recipe" with scenarios {
+  (lines, message) = each(
+    (
+      "sprinkle verde 5 chunk 13.5\nsprinkle rosso 3 chunk 13.5",
+      "mix: the `sprinkle` rates would fill the whole slab of 10 mm",
+    ),
+    (
+      "sprinkle verde 20 block 100.01\nthickness 100",
+      "mix:6: `100.01` has to be from 0.01 to 100 kg per square meter, in hundredths",
+    ),
+    (
+      "color nero #202020\nsprinkle verde 8 flake 1\nlook verde 10%\nlook nero 5%",
+      "mix: the look asks for `nero`, but no `chips` line uses that color",
+    ),
+  )
+
+  with_tool(() => {
+    expect run_mix("chips rosso 4 chunk 1\n{lines}\ntile 20")
+      == CommandResult { exit_code: 1, stderr: "terrazzo: {message}\n" }
+  })
+}
+
 test "each failure has its message and exit code" with scenarios {
   with_tool(() => {
     expect run_command("x -o out")

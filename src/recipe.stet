@@ -67,6 +67,7 @@ pub spec fn Recipe.has_ordered_depths(self) -> Bool {
   }
 }
 
+pub fn Recipe.has_sprinkle(self) -> Bool { @kinds.any(kind => kind.is_sprinkled()) }
 pub fn Recipe.total_rate(self) -> Amount { @kinds.sum(kind => kind.rate()) }
 
 pub fn mm(length: Millimeters) -> Text { length.text().without_trailing_zeros() }

@@ -7,61 +7,70 @@ import ./recipe { Depth, Kind, Millimeters, Recipe, mm }
 import ./survey { Survey }
 import ./tile { Exposure }
 
-// `mixed` is the chips that were measured out for the pour.
-pub fn describe(recipe: Recipe, mixed: [LooseChip], pour: Pour, survey: Survey) -> Text {
+// `measured` is all the chips that went to the pour, whether mixed or sprinkled.
+pub fn describe(recipe: Recipe, measured: [LooseChip], pour: Pour, survey: Survey) -> Text {
   best = survey.exposures[survey.recommended]
-  "{describe_pour(recipe, mixed, pour)}\n{describe_exposures(recipe, survey.exposures)}\n"
+  "{describe_pour(recipe, measured, pour)}\n{describe_exposures(recipe, survey.exposures)}\n"
     + "{describe_look(recipe)}\nRecommended depth: {mm(best.depth)} mm, in {tile_name(best.depth)}\n"
 }
 
 pub fn tile_name(depth: Depth) -> Text { "tile-{mm(depth)}mm.ppm" }
 
 // What became of one kind's chips.
-data Tally { mixed: Size, placed: Size, unplaced: Size }
+data Tally { measured: Size, placed: Size, unplaced: Size }
 
-// The mix is counted apart from the pour, so that a chip which went missing would show.
-fn tally_of(kind: Size, mixed: [LooseChip], pour: Pour) -> Tally {
-  claim result.mixed == mixed.count(chip => chip.kind == kind)
+// What was measured out is counted apart from the pour, so that a chip which went missing would
+// show.
+fn tally_of(kind: Size, measured: [LooseChip], pour: Pour) -> Tally {
+  claim result.measured == measured.count(chip => chip.kind == kind)
   claim result.placed == pour.slab.chips.count(chip => chip.kind == kind)
   claim result.unplaced == pour.unplaced.count(chip => chip.kind == kind)
 
   Tally {
-    mixed: mixed.count(chip => chip.kind == kind),
+    measured: measured.count(chip => chip.kind == kind),
     placed: pour.placed_of(kind),
     unplaced: pour.unplaced_of(kind),
   }
 }
 
-fn describe_pour(recipe: Recipe, mixed: [LooseChip], pour: Pour) -> Text {
+fn describe_pour(recipe: Recipe, measured: [LooseChip], pour: Pour) -> Text {
   side = mm(Millimeters.units(pour.slab.bounds.high.x))
-  var rows: List<List<Text>> = [["Chips", "Size", "Shape", "Mixed", "Placed", "Unplaced"]]
+  var mixed: List<List<Text>> = [["Chips", "Size", "Shape", "Mixed", "Placed", "Unplaced"]]
+  var sprinkled: List<List<Text>> = [["Sprinkled", "Size", "Shape", "Thrown", "Placed", "Unplaced"]]
   for index, kind in recipe.kinds {
     name = recipe.materials[kind.material].name
-    tally = tally_of(index, mixed, pour)
+    tally = tally_of(index, measured, pour)
+    edit rows = if kind.is_sprinkled() { sprinkled } else { mixed }
     rows.push(
       [name, describe_size(kind), kind.shape.name]
-        + [tally.mixed, tally.placed, tally.unplaced].map(count => count.with_commas())
+        + [tally.measured, tally.placed, tally.unplaced].map(count => count.with_commas())
     )
   }
 
-  warnings = describe_missing(recipe, mixed).map(sentence => "{sentence}\n").join("")
+  var tables = table_of(mixed, labels: 3)
+  if recipe.has_sprinkle() { tables.add("\n{table_of(sprinkled, labels: 3)}") }
+  warnings = lines_of(describe_missing(recipe, measured))
   "Slab: {side} x {side} x {mm(recipe.thickness)} mm, seed {recipe.seed}\n\n"
-    + table_of(rows, labels: 3)
-    + "\n{describe_unplaced(recipe, pour)}\n{warnings}"
+    + "{tables}\n{describe_unplaced(recipe, pour)}\n{warnings}"
 }
 
-// Returns a sentence for each kind that has a share of the mix, but got no chips.
-pub fn describe_missing(recipe: Recipe, mixed: [LooseChip]) -> List<Text> {
-  var sentences = List<Text>()
+// Returns a sentence for each kind that has a share but got no chips, with the mixed kinds first.
+pub fn describe_missing(recipe: Recipe, measured: [LooseChip]) -> List<Text> {
+  var missing = List<Kind>()
   for index, kind in recipe.kinds {
-    if recipe.fill == 0 or mixed.any(chip => chip.kind == index) { continue }
-    name = recipe.materials[kind.material].name
-    sentences.push(
-      "In a slab this small, the share of {name} {describe_size(kind)} is less than one chip."
-    )
+    has_share = kind.is_sprinkled() or recipe.fill > 0
+    if has_share and not measured.any(chip => chip.kind == index) { missing.push(kind) }
   }
 
-  sentences
+  missing.sort_by(kind => kind.is_sprinkled())
+  missing.map(kind => {
+    "In a slab this small, the share of {describe_kind(recipe, kind)} is less than one chip."
+  })
+}
+
+fn describe_kind(recipe: Recipe, kind: Kind) -> Text {
+  prefix = if kind.is_sprinkled() { "sprinkled " } else { "" }
+  "{prefix}{recipe.materials[kind.material].name} {describe_size(kind)}"
 }
 
 fn describe_size(kind: Kind) -> Text {
@@ -120,6 +129,8 @@ pub fn percentages(exposure: Exposure) -> List<Tenths> {
   Tenths(100).split_by_weights(exposure.counts.map(count => Int(count)))
     else panic("a tile has pixels")
 }
+
+fn lines_of(sentences: [Text]) -> Text { sentences.map(sentence => "{sentence}\n").join("") }
 
 // The first `labels` columns are words, and the rest are numbers.
 fn table_of(rows: [List<Text>], labels: Size) -> Text {

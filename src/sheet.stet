@@ -28,12 +28,12 @@ const share_width = 65
 const unplaced_baseline = 102
 const warning_letter_width = 6
 
-pub fn svg(recipe: Recipe, mixed: [LooseChip], pour: Pour, survey: Survey) -> Text {
+pub fn svg(recipe: Recipe, measured: [LooseChip], pour: Pour, survey: Survey) -> Text {
   count = survey.exposures.size
   columns = if count <= 4 { 2 } else { 3 }
   panel_height = tile_side + caption_height + line_height * recipe.materials.size + gap / 2
   width = gap + columns * (tile_side + gap)
-  warnings = draw_warnings(report.describe_missing(recipe, mixed), width - 2 * gap)
+  warnings = draw_warnings(report.describe_missing(recipe, measured), width - 2 * gap)
   panels_top = heading_height + warnings.size * line_height
   height = panels_top + count.ceil_div(columns) * panel_height + gap / 2
 
