@@ -2,16 +2,23 @@
 import ./recipe { Kind, Percent, Recipe, Target, cement }
 import ./tile { Exposure }
 
-// With no look in the recipe, the floor should show each material as it was mixed.
+// With no look in the recipe, a sprinkled floor should show the most stone, and any other should
+// show each material as it was mixed.
 pub fn wanted(recipe: Recipe) -> List<Target> {
   claim if not recipe.look.is_empty() { result == recipe.look }
-  claim if recipe.look.is_empty() {
+  claim if recipe.look.is_empty() and recipe.has_sprinkle() {
+    result == [Target { material: cement, share: 0 }]
+  }
+
+  claim if recipe.look.is_empty() and every kind in recipe.kinds { kind.dose is :mixed(_) } {
     result.size == recipe.materials.size and every material, target in result {
       target.material == material and is_as_mixed(target, recipe)
     }
   }
 
   if not recipe.look.is_empty() { return recipe.look }
+  if recipe.has_sprinkle() { return [Target { material: cement, share: 0 }] }
+
   var parts = List.filled(recipe.materials.size, 0)
   for index, kind in recipe.kinds {
     invariant parts.sum() == recipe.kinds[..index].sum(each => each.parts().units)

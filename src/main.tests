@@ -527,6 +527,43 @@ test "a bad sprinkle is a mistake in the recipe" with scenarios {
   })
 }
 
+test "a sprinkled chip that's too thick is unplaced, and the aim is the most stone" with scenarios {
+  lines = """
+    chips rosso 4 chunk 1
+    sprinkle verde 20 block 0.01
+    fill 0
+    thickness 5
+    tile 1156
+    depths 2
+    """
+
+  report = """
+    Slab: 1200 x 1200 x 5 mm, seed 1
+
+    Chips  Size  Shape  Mixed  Placed  Unplaced
+    rosso  4 mm  chunk      0       0         0
+
+    Sprinkled  Size   Shape  Thrown  Placed  Unplaced
+    verde      20 mm  block       1       0         1
+
+    1 chip couldn't be placed, which would have filled 0.1% of the slab.
+
+    Pixels in a tile of 1156 x 1156 mm
+    Depth  cement  rosso  verde  Total
+     2 mm     100      0      0    100
+
+    Visible share
+    Depth  cement  rosso  verde  Points off
+     2 mm  100.0%   0.0%   0.0%      100.00
+
+    No look was requested, so aiming for the most stone: cement 0%
+    Recommended depth: 2 mm, in tile-2mm.ppm
+
+    """
+
+  with_tool(() => { expect run_mix(lines) == CommandResult { stdout: report } })
+}
+
 test "each failure has its message and exit code" with scenarios {
   with_tool(() => {
     expect run_command("x -o out")

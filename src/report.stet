@@ -106,10 +106,12 @@ pub fn describe_look(recipe: Recipe) -> Text {
     "{recipe.materials[target.material].name} {target.share.text().without_trailing_zeros()}%"
   })
 
-  source = if recipe.look.is_empty() {
-    "No look was requested, so aiming for the mix itself"
-  } else {
+  source = if not recipe.look.is_empty() {
     "Requested look"
+  } else if recipe.has_sprinkle() {
+    "No look was requested, so aiming for the most stone"
+  } else {
+    "No look was requested, so aiming for the mix itself"
   }
 
   "{source}: {shares.join(", ")}"

@@ -44,6 +44,11 @@ test "with no look, the floor should show what was mixed" {
   expect recommended_depth("fill 3") == "2.00 off by 2.00"
 }
 
+test "a sprinkled floor should show the most stone, unless it has a look" {
+  expect recommended_depth("fill 3\nsprinkle coal 4 flake 0.01") == "4.00 off by 93.75"
+  expect recommended_depth("look rust 0\nsprinkle coal 4 flake 0.01") == "1.00 off by 0.25"
+}
+
 test "the tiles that are kept are those that are counted, and no others" {
   recipe = small_recipe("chips rust 4-6 chunk 2\nchips coal 3 flake 1\nfill 25\ndepths 4 1 2.5 1")
   slab = poured(recipe).slab
