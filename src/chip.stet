@@ -131,6 +131,17 @@ simd fn is_between_faces(stone: Stone, center: Point, point: Point) -> Bool {
   true
 }
 
+// Whether grinding to `z` leaves nothing of the chip.
+pub fn Chip.is_ground_away(self, z: Int) -> Bool {
+  claim if result {
+    every point: Point {
+      if @holds(point) { point.z <= z }
+    }
+  }
+
+  @bounds.high.z <= z
+}
+
 // This may be false for two chips that only come close, edge to edge.
 pub fn Chip.is_clear_of(self, other: Chip) -> Bool {
   claim if result {

@@ -564,6 +564,92 @@ test "a sprinkled chip that's too thick is unplaced, and the aim is the most sto
   with_tool(() => { expect run_mix(lines) == CommandResult { stdout: report } })
 }
 
+test "the report ends with the sprinkled chips that are ground away" with scenarios {
+  lines = """
+    chips rosso 4 chunk 1
+    sprinkle verde 20 block 1.5
+    fill 0
+    thickness 200
+    tile 56
+    depths 35 100
+    """
+
+  report = """
+    Slab: 100 x 100 x 200 mm, seed 1
+
+    Chips  Size  Shape  Mixed  Placed  Unplaced
+    rosso  4 mm  chunk      0       0         0
+
+    Sprinkled  Size   Shape  Thrown  Placed  Unplaced
+    verde      20 mm  block       1       1         0
+
+    Every chip was placed.
+
+    Pixels in a tile of 56 x 56 mm
+     Depth  cement  rosso  verde  Total
+     35 mm     100      0      0    100
+    100 mm     100      0      0    100
+
+    Visible share
+     Depth  cement  rosso  verde  Points off
+     35 mm  100.0%   0.0%   0.0%      100.00
+    100 mm  100.0%   0.0%   0.0%      100.00
+
+    No look was requested, so aiming for the most stone: cement 0%
+    Recommended depth: 35 mm, in tile-35mm.ppm
+    Ground away at 35 mm: 1 of 1 sprinkled verde 20 mm.
+
+    """
+
+  with_tool(() => { expect run_mix(lines) == CommandResult { stdout: report } })
+}
+
+test "each sprinkle line is a kind of its own" with scenarios {
+  lines = """
+    sprinkle rosso 10 block 0.19
+    sprinkle rosso 12-15 pebble 0.01
+    sprinkle verde 20 block 1.5
+    chips verde 18 block 1
+    fill 0.01
+    thickness 60
+    tile 56
+    depths 40
+    look cement 90%
+    """
+
+  report = """
+    Slab: 100 x 100 x 60 mm, seed 1
+
+    Chips  Size   Shape  Mixed  Placed  Unplaced
+    verde  18 mm  block      0       0         0
+
+    Sprinkled  Size      Shape   Thrown  Placed  Unplaced
+    rosso      10 mm     block        1       1         0
+    rosso      12-15 mm  pebble       0       0         0
+    verde      20 mm     block        1       1         0
+
+    Every chip was placed.
+    In a slab this small, the share of verde 18 mm is less than one chip.
+    In a slab this small, the share of sprinkled rosso 12-15 mm is less than one chip.
+
+    Pixels in a tile of 56 x 56 mm
+    Depth  cement  rosso  verde  Total
+    40 mm     100      0      0    100
+
+    Visible share
+    Depth  cement  rosso  verde  Points off
+    40 mm  100.0%   0.0%   0.0%       10.00
+
+    Requested look: cement 90%
+    Recommended depth: 40 mm, in tile-40mm.ppm
+    Ground away at 40 mm: 1 of 1 sprinkled rosso 10 mm.
+    Ground away at 40 mm: 1 of 1 sprinkled verde 20 mm.
+
+    """
+
+  with_tool(() => { expect run_mix(lines) == CommandResult { stdout: report } })
+}
+
 test "each failure has its message and exit code" with scenarios {
   with_tool(() => {
     expect run_command("x -o out")

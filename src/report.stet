@@ -12,6 +12,7 @@ pub fn describe(recipe: Recipe, measured: [LooseChip], pour: Pour, survey: Surve
   best = survey.exposures[survey.recommended]
   "{describe_pour(recipe, measured, pour)}\n{describe_exposures(recipe, survey.exposures)}\n"
     + "{describe_look(recipe)}\nRecommended depth: {mm(best.depth)} mm, in {tile_name(best.depth)}\n"
+    + lines_of(describe_ground_away(recipe, pour, best.depth))
 }
 
 pub fn tile_name(depth: Depth) -> Text { "tile-{mm(depth)}mm.ppm" }
@@ -66,6 +67,20 @@ pub fn describe_missing(recipe: Recipe, measured: [LooseChip]) -> List<Text> {
   missing.map(kind => {
     "In a slab this small, the share of {describe_kind(recipe, kind)} is less than one chip."
   })
+}
+
+// Returns a sentence for each sprinkled kind that loses any chips at this depth.
+pub fn describe_ground_away(recipe: Recipe, pour: Pour, depth: Depth) -> List<Text> {
+  var sentences = List<Text>()
+  for index, kind in recipe.kinds {
+    if not kind.is_sprinkled() { continue }
+    lost = pour.slab.chips.count(chip => chip.kind == index and chip.is_ground_away(depth.units))
+    if lost == 0 { continue }
+    counts = "{lost.with_commas()} of {pour.placed_of(index).with_commas()}"
+    sentences.push("Ground away at {mm(depth)} mm: {counts} {describe_kind(recipe, kind)}.")
+  }
+
+  sentences
 }
 
 fn describe_kind(recipe: Recipe, kind: Kind) -> Text {

@@ -1,4 +1,4 @@
-import ./helpers { poured, rows_of, small_recipe }
+import ./helpers { at, diamond, poured, rows_of, small_recipe }
 
 test "a chip that went missing in the pour would still show as mixed" {
   recipe = small_recipe("chips rust 4 chunk 1\nchips coal 9 block 1\nfill 20\nthickness 7")
@@ -44,4 +44,33 @@ test "each table has its own kinds in the recipe's order, however their lines ar
     In a slab this small, the share of sprinkled coal 8 mm is less than one chip.
 
     """
+}
+
+test "a sprinkled chip is ground away once none of it is deeper than the cut" {
+  recipe = small_recipe(
+    "chips rust 4 chunk 1\nsprinkle coal 9 block 0.01\nsprinkle rust 8-9 block 0.01\nfill 0"
+  )
+  var result = poured(recipe)
+  for index, (kind, radius) in [(0, 50), (1, 200), (2, 100), (2, 200)] {
+    expect result.slab.place(diamond(at(500 + 500 * index, 500, radius), radius, kind))
+  }
+
+  expect describe_ground_away(recipe, result, 1.99).is_empty()
+  depth: Depth = each(2, 3.99)
+  expect describe_ground_away(recipe, result, depth)
+    == ["Ground away at {mm(depth)} mm: 1 of 2 sprinkled rust 8-9 mm."]
+
+  expect describe_ground_away(recipe, result, 4) == [
+    "Ground away at 4 mm: 1 of 1 sprinkled coal 9 mm.",
+    "Ground away at 4 mm: 2 of 2 sprinkled rust 8-9 mm.",
+  ]
+}
+
+test "only chips that were placed can be ground away" {
+  recipe = small_recipe("chips rust 9 chunk 1\nsprinkle coal 0.8 chunk 1\nfill 0")
+  result = poured(recipe)
+  placed = result.slab.chips.size.with_commas()
+  expect result.unplaced.size > 0 and result.slab.chips.size > 1000
+  expect describe_ground_away(recipe, result, 3)
+    == ["Ground away at 3 mm: {placed} of {placed} sprinkled coal 0.8 mm."]
 }

@@ -33,7 +33,10 @@ pub fn svg(recipe: Recipe, measured: [LooseChip], pour: Pour, survey: Survey) ->
   columns = if count <= 4 { 2 } else { 3 }
   panel_height = tile_side + caption_height + line_height * recipe.materials.size + gap / 2
   width = gap + columns * (tile_side + gap)
-  warnings = draw_warnings(report.describe_missing(recipe, measured), width - 2 * gap)
+  best = survey.exposures[survey.recommended].depth
+  sentences =
+    report.describe_missing(recipe, measured) + report.describe_ground_away(recipe, pour, best)
+  warnings = draw_warnings(sentences, width - 2 * gap)
   panels_top = heading_height + warnings.size * line_height
   height = panels_top + count.ceil_div(columns) * panel_height + gap / 2
 
@@ -47,11 +50,10 @@ pub fn svg(recipe: Recipe, measured: [LooseChip], pour: Pour, survey: Survey) ->
   }
 
   side = mm(recipe.tile)
-  best = mm(survey.exposures[survey.recommended].depth)
   picture: Html = """
     <svg xmlns="http://www.w3.org/2000/svg" width="{width}" height="{height}" viewBox="0 0 {width} {height}" font-family="Helvetica, Arial, sans-serif" font-size="{font_size}" fill="#2e2b28">
     <rect width="{width}" height="{height}" fill="#ffffff"/>
-    <text x="{gap}" y="56" font-size="28">Grind this mix to {best} mm</text>
+    <text x="{gap}" y="56" font-size="28">Grind this mix to {mm(best)} mm</text>
     <text x="{gap}" y="82" fill="#6b655e">Each tile is the same {side} × {side} mm of one slab, ground to a different depth. Green ticks mark the shares to aim for.</text>
     <text x="{gap}" y="{unplaced_baseline}" fill="#6b655e">{report.describe_unplaced(recipe, pour)}</text>
     {warnings}{panels}</svg>

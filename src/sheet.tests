@@ -212,6 +212,30 @@ test "no sentence is cut off or hides anything, whatever its name's length or sc
   expect not lines.any(line => line.starts_with("\u{301}"))
 }
 
+test "sentences on chips that are ground away follow those on missing kinds, as legibly" {
+  name = each("jade", "W".repeat(300), "石".repeat(90))
+  count = each(1, 30)
+  recipe = small_recipe("""
+    color {name} green
+    {"sprinkle {name} 2-3 flake 0.02\n".repeat(count)}
+    sprinkle coal 12 block 0.01
+    chips rust 12 block 1
+    fill 0.01
+    depths 0 3 5
+    look cement 100
+    """)
+
+  (measured, pour) = (mix.measure(recipe), poured(recipe))
+  found = survey(recipe, pour.slab, _ => {})
+  printed = report.describe(recipe, measured, pour, found)
+  missing = printed.lines().filter(line => line.ends_with("less than one chip."))
+  lost = printed.lines().filter(line => line.starts_with("Ground away at 3 mm"))
+  expect missing.size == 2 and lost.size == count
+
+  lines = read_warnings(svg(recipe, measured, pour, found))
+  expect lines.join("").replace(" ", "") == (missing + lost).join("").replace(" ", "")
+}
+
 test "no kind is missing from a mix that's meant to have no chips" {
   expect read_warnings(sheet_for(small_recipe("chips rust 4 block 1\nfill 0"))).is_empty()
 }
