@@ -9,7 +9,8 @@ that slab to several depths, and recommends the depth that's nearest the look yo
 The folder gets a tile for each depth, such as `tile-3mm.ppm`, and `sheet.svg`, which shows them side
 by side in a browser. The printed report has the chips that couldn't be placed, by kind, each color's
 pixels and visible share at each depth, and the recommendation. examples/midnight.txt has every shape.
-If a kind's share is less than one chip, the report and the sheet both say so.
+If a kind's share is less than one chip, or sprinkled chips would be ground away, the report and the
+sheet both say so.
 
 A run deletes nothing. If the folder has tiles that it didn't write, it names them on standard error:
 
@@ -38,8 +39,9 @@ Lengths are in millimeters, with up to two decimal places. Only `cement`, `color
 | `cement COLOR` | The cement's tint, in hex or as a CSS name | |
 | `color NAME COLOR` | Names a color of stone, for the lines below it | |
 | `chips NAME SIZE SHAPE PARTS` | One kind of chip. SIZE is its width, or a range of widths, from 0.5 to 100. PARTS is its proportion by volume | |
-| `fill PERCENT` | How much of the mix's volume is chips | 50 |
-| `look NAME PERCENT` | The share of the floor that a color, or `cement`, should have. Give as many as matter. A color needs a `chips` line to be given more than 0% | Each one's share of the mix |
+| `sprinkle NAME SIZE SHAPE RATE` | One kind of chip that's sprinkled on the wet surface. RATE is kilograms per square meter, from 0.01 to 100 | |
+| `fill PERCENT` | How much of the mix's volume is chips. The mix is the slab less the volume that the rates ask for | 50 |
+| `look NAME PERCENT` | The share of the floor that a color, or `cement`, should have. Give as many as matter. A color needs a `chips` or `sprinkle` line to be given more than 0% | Each one's share of the mix, or cement 0% if anything is sprinkled |
 | `depths MM...` | How far to grind | 0.5 1 2 3 4 6 |
 | `thickness MM` | The slab's thickness, from 1 to 500 | Twice the largest size, and at least 10 |
 | `tile MM` | A tile's side, from 1 to 2000 | 200 |
@@ -70,6 +72,29 @@ share at those depths: 30 mm chunks show only about half of theirs at 6 mm.
 The sheet has no size limit. It takes about 100 bytes for each chip that shows at each depth, which is
 about 1 MB for the examples. With nearly 5,000,000 chips, the most that a slab may have, and six
 depths, it's 500 MB, and the run takes 1.8 GB of memory. More depths make it larger still.
+
+## Sprinkling
+
+Large chips stay buried in the mix, so installers sprinkle their best stone on top and roll it flush.
+
+    sprinkle rosso 16-25 chunk 10
+
+In the 19 mm floor of examples/sprinkled.txt, that line places all its chips, and they show 38% at
+2 mm. Other seeds give about 30% to 40%.
+
+Sprinkled chips go in first, largest first, at random over the whole slab. Each lies flat, with a broad
+face level with the surface, and the mix fills in around and under them. One that finds no room at the
+surface, or is too thick for the slab, is unplaced. The report counts them in a table of their own.
+Changing only `fill` or the mix's parts moves none of them, so you can compare mixes under one sprinkle.
+
+All stone weighs 2.7 kg a liter, so a rate of 2.7 is as much stone as a layer of 1 mm. Rates that together
+would fill the slab are refused. No chip crosses the slab's edge, so large ones are somewhat denser in the
+tile than in a wide floor: over its whole slab, that line averages 31%. A larger `tile` comes nearer.
+
+A sprinkled chip is ground away if no part of it is deeper than the recommended depth. That doesn't change
+the recommendation, but the report ends with a line for each kind that loses any:
+
+    Ground away at 4 mm: 12 of 40 sprinkled shell 6-10 mm.
 
 ## What's proved, and what's tested
 

@@ -140,7 +140,14 @@ test "they do where a chip's edge passes within a unit of a pixel's middle" with
   })
 }
 
-fn check_outputs_agree(trial: Trial) {
+test "they do with sprinkled chips too" (trial: Trial, width: Width, shape: Shape, tenths: Tenth)
+    with scenarios {
+  // That's up to about 40% of the slab, which is often more than its surface can hold.
+  rate = F64((tenths + 1) * trial.thickness) / 10.0
+  check_outputs_agree(trial, "sprinkle coal {width} {shape.name} {rate}")
+}
+
+fn check_outputs_agree(trial: Trial, sprinkle: Str = "") {
   tenths: List<Int> = trial.depths.map(tenth => tenth * trial.thickness)
   coal_look = (100 - trial.cement_look) / 2
   text = """
@@ -149,6 +156,7 @@ fn check_outputs_agree(trial: Trial) {
     color coal #222
     chips coal {trial.coal.0} {trial.coal.1.name} 1
     chips rust {trial.rust.0}-8 {trial.rust.1.name} 3
+    {sprinkle}
     fill {trial.fill}
     thickness {trial.thickness}
     tile {trial.tile}

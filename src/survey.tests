@@ -57,3 +57,11 @@ test "the tiles that are kept are those that are counted, and no others" {
   expect kept.map(tile => "{tile.depth}") == ["1.00", "2.50", "4.00"]
   expect kept.map(tile => tile.exposure(slab, recipe)) == found.exposures
 }
+
+test "10 kg of large chunks all fit on a 19 mm floor, and show at least 25% at 2 mm" (seed: Int) {
+  lines = "chips rust 16-25 chunk 1\nsprinkle rust 16-25 chunk 10\nfill 0\nthickness 19\ndepths 2"
+  recipe = Recipe { ..small_recipe(lines), tile: 200, pixels: 100, seed }
+  result = poured(recipe)
+  expect result.unplaced.is_empty()
+  expect survey(recipe, result.slab, _ => {}).exposures[0].counts[1] >= 2500
+}
