@@ -6,7 +6,7 @@ import ./tile { Exposure }
 // show each material as it was mixed.
 pub fn wanted(recipe: Recipe) -> List<Target> {
   claim if not recipe.look.is_empty() { result == recipe.look }
-  claim if recipe.look.is_empty() and recipe.has_sprinkle() {
+  claim if recipe.look.is_empty() and any kind in recipe.kinds { kind.dose is :sprinkled(_) } {
     result == [Target { material: cement, share: 0 }]
   }
 

@@ -67,6 +67,13 @@ claim before report.describe(recipe, mixed, poured, found) {
   is_outcome(recipe, poured, found) and is_measured(mixed)
 }
 
+// No chip of a `sprinkle` line is in the slab unless it starts at the surface.
+claim before report.describe(recipe, _, poured, _) {
+  every chip in poured.slab.chips {
+    recipe.kinds.get(chip.kind) is some(kind) and (kind.dose is :mixed(_) or chip.bounds.low.z == 0)
+  }
+}
+
 // Nothing is saved over the file that the recipe came from, by whatever name.
 claim before io.save(path, _, _) {
   last io.read_text(source) returned _ and io.is_same_file(source, path) returned false
