@@ -36,6 +36,7 @@ None.
   it's a mixed kind and `fill` is 0. The sheet has the same sentences in the same order, under its line
   on unplaced chips, and then those on chips that are ground away. None is cut off or printed over
   anything: one that's too long goes on to further lines.
+- A kind has at most 400 different stones, so a sprinkle of more chips than that repeats their outlines.
 - A sprinkled chip whose lowest point is just at the recommended depth is ground away.
 - `fill` leaves out all the volume that the rates ask for, even if some of those chips are unplaced.
 - Kinds that have the same color name are one color in the counts and the look.

@@ -45,8 +45,8 @@ pub const max_chips = 5_000_000
 
 pub data TooManyChips {}
 
-// After this many, a kind's stones are used again. The repeats don't show, since each is cut at a
-// different height.
+// After this many, a kind's stones are used again. Mixed repeats don't show, since each is cut at a
+// different height. Sprinkled ones have the same outline, but are lost among the others.
 const stones_per_kind = 400
 
 // Returns the sprinkled chips and then the mixed ones, each from the largest to the smallest. Each
