@@ -18,6 +18,9 @@ None.
 9. Each shape keeps its proportions, whether it's mixed or sprinkled.
 10. Every sprinkled chip either touches the surface or is reported as unplaced.
 11. Changing only `fill` or the mix's parts moves no sprinkled chip.
+12. With `--best-only`, the one tile that's saved is the one that the report recommends. No other is
+    written, even for a moment.
+13. That tile, the sheet and the report are the same, byte for byte, as without the option.
 
 ## Other rules that a user would notice
 - The slab is wider than the tile by about one chip's length on each side, so that the tile's edges
@@ -53,8 +56,9 @@ None.
   sheet draws outlines, to the nearest 0.01 mm, so it leaves out only a tip that's finer than that.
 - On the sheet, long names take room from the bars, and very long ones are squeezed to fit.
 - The report is printed only after every picture has been saved.
-- A run replaces `sheet.svg` and its own depths' tiles. It leaves other files in the folder alone,
+- A run replaces `sheet.svg` and the tiles that it saves. It leaves other files in the folder alone,
   including an earlier run's tiles of other depths. It fails if a picture would replace the recipe.
+  With `--best-only`, the recipe may have the name of a tile that isn't saved.
 - A run that succeeds names the folder's other tiles in one line on standard error, shallowest first,
   or says there that the folder can't be listed. It still exits with 0. But if that line can't be
   written, it exits with 3, to keep rule 7.
