@@ -12,9 +12,17 @@ pixels and visible share at each depth, and the recommendation. examples/midnigh
 If a kind's share is less than one chip, or sprinkled chips would be ground away, the report and the
 sheet both say so.
 
+With `--best-only`, before or after the other arguments, the folder gets just `sheet.svg` and the
+recommended depth's tile. Those two and the report are the same as without it, so every depth is still
+counted, listed and shown on the sheet.
+
+    tmp/terrazzo examples/venetian.txt --out tmp/client --best-only
+
 A run deletes nothing. If the folder has tiles that it didn't write, it names them on standard error:
 
     terrazzo: not from this run: tile-2mm.ppm, tile-10mm.ppm
+
+With `--best-only`, that includes an earlier run's tiles of the recipe's other depths.
 
 It exits with 1 for a mistake in the recipe, 2 for a wrong option or a recipe that can't be read, and
 3 if something couldn't be written.

@@ -1,7 +1,7 @@
-// terrazzo RECIPE --out FOLDER
+// terrazzo RECIPE --out FOLDER [--best-only]
 //
-// Reads a recipe, pours a slab from it, saves a tile for each depth and a sheet of them all, and
-// prints a report.
+// Reads a recipe, pours a slab from it, saves a tile for each depth, or just for the recommended
+// one, and a sheet of them all, and prints a report.
 import cli
 import io
 import system
@@ -16,12 +16,13 @@ import ./report
 import ./sheet
 import ./slab { Slab }
 import ./survey { Survey }
-import ./tile
+import ./tile { Tile }
 
 // Shows the terrazzo floor that a recipe would produce.
 data Options {
   recipe: cli.File,
-  out: cli.File,  // the folder for the pictures, which is made if it's missing
+  out: cli.File,    // the folder for the pictures, which is made if it's missing
+  best_only: Bool,  // save only the sheet and the recommended depth's tile
 }
 
 Options is cli.Cli { recipe as "RECIPE", out as "-o --out FOLDER" }
@@ -127,10 +128,14 @@ fn run(options: Options) {
   claim if succeeds { report.describe called and io.with_stdout returned _ }
 
   // It only succeeds without a warning if it listed the folder, and found no other run's tile.
+  // With --best-only, even a tile of one of the recipe's other depths is another run's.
   claim if succeeds {
-    is_clean = last recipe_file.parse returned parsed and any io.list_names(folder) returned names {
-      folder == options.out.path() and leftovers.among(names, parsed.depths).is_empty()
-    }
+    is_clean = last recipe_file.parse returned parsed
+      and last survey.survey returned found
+      and any io.list_names(folder) returned names {
+        own: List<Depth> = if options.best_only { [found.best_depth()] } else { parsed.depths }
+        folder == options.out.path() and leftovers.among(names, own).is_empty()
+      }
 
     is_clean or Stderr.write returned :done
   }
@@ -141,14 +146,15 @@ fn run(options: Options) {
     fail Failure { trouble: :bad_recipe, message }
   }
 
-  publish(recipe, chips, options.out.path(), options.recipe) catch io.Error(e) {
+  saved = publish(recipe, chips, options) catch io.Error(e) {
     fail Failure { trouble: :write_failed, message: "{e}" }
   }
 
-  point_out_leftovers(options.out.path(), recipe.depths)
+  point_out_leftovers(options.out.path(), saved)
 }
 
-fn publish(recipe: Recipe, chips: [LooseChip], folder: Path, source: cli.File) {
+// Returns the depths whose tiles it saved.
+fn publish(recipe: Recipe, chips: [LooseChip], options: Options) -> List<Depth> {
   proved require recipe.has_ordered_depths()
 
   // There's only one slab to cut.
@@ -156,6 +162,7 @@ fn publish(recipe: Recipe, chips: [LooseChip], folder: Path, source: cli.File) {
 
   // A picture is saved just as it was drawn, and a tile under the name of its own depth.
   claim before io.save(path, bytes, _) {
+    folder = options.out.path()
     is_tile = any paint.ppm(painted, _, _) returned picture {
       path == tile_path(folder, painted.depth) and bytes == picture
     }
@@ -163,19 +170,33 @@ fn publish(recipe: Recipe, chips: [LooseChip], folder: Path, source: cli.File) {
     is_tile or any sheet.svg returned text { path == sheet_path(folder) and bytes == text.bytes }
   }
 
-  // The report comes only once every tile and the sheet have been saved.
+  // The report comes only once the tiles and the sheet have been saved.
   claim before report.describe {
-    io.save.calls.size == recipe.depths.size + 1 and io.save never failed
+    tile_count = if options.best_only { 1 } else { recipe.depths.size }
+    io.save.calls.size == tile_count + 1 and io.save never failed
   }
 
+  folder = options.out.path()
   io.make_folders(folder)  // This comes first, so that a bad name doesn't waste a long pour.
   poured = pour.pour(chips, mix.far_corner(recipe), recipe.seed)
   found = survey.survey(recipe, poured.slab, tile => {
-    save_picture(tile_path(folder, tile.depth), paint.ppm(tile, poured.slab, recipe), source)
+    if not options.best_only { save_tile(tile, poured.slab, recipe, options) }
   })
 
-  save_picture(sheet_path(folder), sheet.svg(recipe, chips, poured, found), source)
+  // Tiles can be large, so the best is cut again and not kept while the others are counted.
+  if options.best_only {
+    best = tile.cut(poured.slab, survey.window_of(recipe), found.best_depth())
+    save_tile(best, poured.slab, recipe, options)
+  }
+
+  save_picture(sheet_path(folder), sheet.svg(recipe, chips, poured, found), options.recipe)
   io.with_stdout(print => print(report.describe(recipe, chips, poured, found)))
+  if options.best_only { [found.best_depth()] } else { recipe.depths }
+}
+
+fn save_tile(tile: Tile, slab: Slab, recipe: Recipe, options: Options) {
+  path = tile_path(options.out.path(), tile.depth)
+  save_picture(path, paint.ppm(tile, slab, recipe), options.recipe)
 }
 
 fn save_picture(path: Path, picture: [u8], source: cli.File) {

@@ -1,5 +1,6 @@
 // These tests run the real main on a simulated machine.
 import file_details
+import io
 import server/scenarios {
   CommandResult, read_file, read_file_bytes, run_command, start_command, write_file,
 }
@@ -193,6 +194,11 @@ fn check_outputs_agree(trial: Trial, sprinkle: Str = "") {
     expect rows.has("Recommended depth: {best} mm, in tile-{best}mm.ppm")
     expect drawing.contains("Grind this mix to {best} mm")
     expect drawing.contains("the same {trial.tile} × {trial.tile} mm of one slab")
+
+    // With --best-only, the other tiles are left out, and nothing else changes.
+    expect run_command("trial -o best --best-only") == result
+    expect names_in("best") == ["sheet.svg", "tile-{best}mm.ppm"]
+    check_pictures_match("best", "out")
   })
 }
 
@@ -228,9 +234,10 @@ test "a second run replaces its own pictures, and leaves other files alone" with
 
 test "no depth is recommended if a picture can't be saved" with scenarios {
   name = each("tile-1mm.ppm", "sheet.svg")
+  option = each("", "--best-only")
   with_tool(() => {
     write_file("out/{name}/in_the_way", "")
-    expect run_command("floor -o out")
+    expect run_command("floor -o out {option}")
       == CommandResult { exit_code: 3, stderr: "terrazzo: \"out/{name}\": it's a folder\n" }
   })
 }
@@ -253,9 +260,10 @@ test "a full disk leaves the earlier pictures whole, and prints no report" with 
 
 test "a picture is never saved over the recipe" with scenarios {
   name = each("tile-1mm.ppm", "sheet.svg")
+  option = each("", "--best-only")
   with_tool(() => {
     write_file("out/{name}", small_floor)
-    result = run_command("./out/{name} -o out")
+    result = run_command("./out/{name} -o out {option}")
     expect read_file("out/{name}") == small_floor
     expect result == CommandResult {
       exit_code: 3,
@@ -264,10 +272,10 @@ test "a picture is never saved over the recipe" with scenarios {
   })
 }
 
-// Runs a recipe that has these lines, and the colors rosso and verde, into the folder "out".
-fn run_mix(lines: Str) -> CommandResult {
+// Runs a recipe that has these lines, and the colors rosso and verde, from the file "mix".
+fn run_mix(lines: Str, command: Str = "mix --out out") -> CommandResult {
   write_file("mix", "cement #e0e0e0\ncolor rosso #e02020\ncolor verde #20e020\npixels 10\n{lines}")
-  run_command("mix --out out")
+  run_command(command)
 }
 
 test "a look that asks for a color with no chips is refused, and nothing is saved" with scenarios {
@@ -656,6 +664,200 @@ test "each sprinkle line is a kind of its own" with scenarios {
     """
 
   with_tool(() => { expect run_mix(lines) == CommandResult { stdout: report } })
+}
+
+fn names_in(folder: Str) -> List<Text> {
+  scenarios.main_host().run_function(() => io.list_names("./{folder}"))
+}
+
+test "--best-only reports every depth, and saves the sheet and the recommended tile"
+    with scenarios {
+  text = """
+    cement #404040
+    color rosso #602828
+    color verde #286028
+    chips rosso 4-6 chunk 2
+    chips verde 2-3 pebble 1
+    fill 25
+    tile 40
+    pixels 40
+    depths 0.25 1.5 4
+    look cement 80%
+    """
+
+  report = """
+    Slab: 56 x 56 x 12 mm, seed 1
+
+    Chips  Size    Shape   Mixed  Placed  Unplaced
+    rosso  4-6 mm  chunk     122     122         0
+    verde  2-3 mm  pebble    361     361         0
+
+    Every chip was placed.
+
+    Pixels in a tile of 40 x 40 mm
+      Depth  cement  rosso  verde  Total
+    0.25 mm   1,581     11      8  1,600
+     1.5 mm   1,310    112    178  1,600
+       4 mm   1,007    472    121  1,600
+
+    Visible share
+      Depth  cement  rosso  verde  Points off
+    0.25 mm   98.8%   0.7%   0.5%       18.81
+     1.5 mm   81.9%   7.0%  11.1%        1.88
+       4 mm   62.9%  29.5%   7.6%       17.06
+
+    Requested look: cement 80%
+    Recommended depth: 1.5 mm, in tile-1.5mm.ppm
+
+    """
+
+  with_tool(() => {
+    write_file("mix", text)
+    expect run_command("mix --out out --best-only") == CommandResult { stdout: report }
+    expect names_in("out") == ["sheet.svg", "tile-1.5mm.ppm"]
+
+    missing = run_command("out/tile-0.25mm.ppm --out other")
+    expect missing.exit_code == 2
+      and missing.stdout == ""
+      and missing.stderr.contains("tile-0.25mm.ppm")
+
+    present = run_command("out/tile-1.5mm.ppm --out other")
+    expect present.exit_code == 1 and present.stdout == "" and present.stderr.contains("P6")
+  })
+}
+
+test "--best-only saves the shallowest of tied depths, wherever the option stands" with scenarios {
+  command = each("--best-only mix --out out", "mix --best-only -o out", "mix -o out --best-only")
+  report = """
+    Slab: 32 x 32 x 10 mm, seed 1
+
+    Chips  Size  Shape  Mixed  Placed  Unplaced
+    rosso  4 mm  chunk      0       0         0
+
+    Every chip was placed.
+
+    Pixels in a tile of 20 x 20 mm
+    Depth  cement  rosso  verde  Total
+     1 mm     100      0      0    100
+     2 mm     100      0      0    100
+     3 mm     100      0      0    100
+
+    Visible share
+    Depth  cement  rosso  verde  Points off
+     1 mm  100.0%   0.0%   0.0%       10.00
+     2 mm  100.0%   0.0%   0.0%       10.00
+     3 mm  100.0%   0.0%   0.0%       10.00
+
+    Requested look: cement 90%
+    Recommended depth: 1 mm, in tile-1mm.ppm
+
+    """
+
+  lines = "chips rosso 4 chunk 1\nfill 0\ntile 20\ndepths 3 1 2\nlook cement 90%"
+  with_tool(() => {
+    expect run_mix(lines, command) == CommandResult { stdout: report }
+    expect names_in("out") == ["sheet.svg", "tile-1mm.ppm"]
+  })
+}
+
+test "--best-only changes nothing for a recipe of one depth" with scenarios {
+  lines = """
+    chips rosso 4 chunk 1
+    sprinkle verde 20 block 1.5
+    fill 0
+    thickness 200
+    tile 56
+    depths 35
+    """
+
+  report = """
+    Slab: 100 x 100 x 200 mm, seed 1
+
+    Chips  Size  Shape  Mixed  Placed  Unplaced
+    rosso  4 mm  chunk      0       0         0
+
+    Sprinkled  Size   Shape  Thrown  Placed  Unplaced
+    verde      20 mm  block       1       1         0
+
+    Every chip was placed.
+
+    Pixels in a tile of 56 x 56 mm
+    Depth  cement  rosso  verde  Total
+    35 mm     100      0      0    100
+
+    Visible share
+    Depth  cement  rosso  verde  Points off
+    35 mm  100.0%   0.0%   0.0%      100.00
+
+    No look was requested, so aiming for the most stone: cement 0%
+    Recommended depth: 35 mm, in tile-35mm.ppm
+    Ground away at 35 mm: 1 of 1 sprinkled verde 20 mm.
+
+    """
+
+  with_tool(() => {
+    expect run_mix(lines) == CommandResult { stdout: report }
+    expect run_mix(lines, "mix --best-only -o best") == CommandResult { stdout: report }
+    expect names_in("best") == names_in("out")
+    check_pictures_match("best", "out")
+  })
+}
+
+// Checks that each file in `folder` is also in `whole`, with the same bytes.
+fn check_pictures_match(folder: Str, whole: Str) {
+  for name in names_in(folder) {
+    expect read_file_bytes("{folder}/{name}") is some(picture)
+      and read_file_bytes("{whole}/{name}") == picture
+  }
+}
+
+test "--best-only names an earlier slab's tiles of its other depths, and leaves them alone"
+    with scenarios {
+  with_tool(() => {
+    write_file("other", "{small_floor}\nseed 2")
+    for folder in ["out", "earlier"] { expect run_command("other -o {folder}").exit_code == 0 }
+
+    expect run_command("floor -o out --best-only") == CommandResult {
+      stdout: run_command("floor -o fresh").stdout,
+      stderr: "terrazzo: not from this run: tile-0mm.ppm, tile-3mm.ppm\n",
+    }
+
+    for name in ["sheet.svg", "tile-0mm.ppm", "tile-1mm.ppm", "tile-3mm.ppm"] {
+      origin = if name is "sheet.svg" | "tile-1mm.ppm" { "fresh" } else { "earlier" }
+      expect read_file_bytes("{origin}/{name}") is some(picture)
+        and read_file_bytes("out/{name}") == picture
+    }
+  })
+}
+
+test "--best-only isn't stopped by a recipe or a folder with another depth's name" with scenarios {
+  with_tool(() => {
+    write_file("out/tile-0mm.ppm", small_floor)
+    write_file("out/tile-3mm.ppm/in_the_way", "")
+    expect run_command("out/tile-0mm.ppm -o out --best-only") == CommandResult {
+      stdout: run_command("floor -o fresh").stdout,
+      stderr: "terrazzo: not from this run: tile-0mm.ppm, tile-3mm.ppm\n",
+    }
+
+    expect read_file("out/tile-0mm.ppm") == small_floor
+  })
+}
+
+test "failures keep their exit codes with --best-only" with scenarios {
+  with_tool(() => {
+    mistaken = run_mix("chips nero 4 chunk 1", "mix --out out --best-only")
+    expect mistaken.exit_code == 1 and mistaken.stdout == "" and mistaken.stderr.contains("nero")
+    expect run_command("x -o out --best-only").exit_code == 2
+    expect run_command("floor -o floor/out --best-only").exit_code == 3
+  })
+}
+
+test "--best-only is in the help, and takes no value" with scenarios {
+  with_tool(() => {
+    expect run_command("--help").stdout.contains("--best-only")
+    expect run_command("floor -o out --best-only=true").exit_code == 2
+    expect run_command("floor -o out --best-only true").exit_code == 2
+  })
 }
 
 test "each failure has its message and exit code" with scenarios {

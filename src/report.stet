@@ -9,10 +9,10 @@ import ./tile { Exposure }
 
 // `measured` is all the chips that went to the pour, whether mixed or sprinkled.
 pub fn describe(recipe: Recipe, measured: [LooseChip], pour: Pour, survey: Survey) -> Text {
-  best = survey.exposures[survey.recommended]
+  best = survey.best_depth()
   "{describe_pour(recipe, measured, pour)}\n{describe_exposures(recipe, survey.exposures)}\n"
-    + "{describe_look(recipe)}\nRecommended depth: {mm(best.depth)} mm, in {tile_name(best.depth)}\n"
-    + lines_of(describe_ground_away(recipe, pour, best.depth))
+    + "{describe_look(recipe)}\nRecommended depth: {mm(best)} mm, in {tile_name(best)}\n"
+    + lines_of(describe_ground_away(recipe, pour, best))
 }
 
 pub fn tile_name(depth: Depth) -> Text { "tile-{mm(depth)}mm.ppm" }

@@ -33,7 +33,7 @@ pub fn svg(recipe: Recipe, measured: [LooseChip], pour: Pour, survey: Survey) ->
   columns = if count <= 4 { 2 } else { 3 }
   panel_height = tile_side + caption_height + line_height * recipe.materials.size + gap / 2
   width = gap + columns * (tile_side + gap)
-  best = survey.exposures[survey.recommended].depth
+  best = survey.best_depth()
   sentences =
     report.describe_missing(recipe, measured) + report.describe_ground_away(recipe, pour, best)
   warnings = draw_warnings(sentences, width - 2 * gap)

@@ -1,12 +1,14 @@
 // Grinds one slab to each of the recipe's depths, and recommends one of them.
 import ./look { total_miss, wanted }
 import ./mix
-import ./recipe { Recipe }
+import ./recipe { Depth, Recipe }
 import ./slab { Slab }
 import ./tile { Exposure, Tile, Window, cut }
 
 // `recommended` is a position in `exposures`, which has one for each of the recipe's depths.
 pub data Survey { exposures: List<Exposure>, recommended: Size }
+
+pub fn Survey.best_depth(self) -> Depth { @exposures[@recommended].depth }
 
 pub fn window_of(recipe: Recipe) -> Window {
   claim result.side == recipe.tile and result.pixels == recipe.pixels
