@@ -120,9 +120,10 @@ about points that are 0.01 mm apart.
 | The shares add up to 100%, and each is within 0.1 of a point of its count's exact share. Points off are right to the nearest 0.01. | Putting them in the report and the sheet is only tested. |
 | A saved PPM has the pixels that were counted for its depth, in order. Each one's red, green and blue are within 15, out of 255, of the color that it's counted as. | The text of its header and the spelling of its name are only tested. |
 | By those counts, no depth is nearer the look than the recommended one, and every shallower one is further. With no `look`, the aim is cement 0% if anything is sprinkled, and otherwise each color's share of the mix, to within 0.01 of a point. | Naming that depth in the report and the sheet is only tested. |
+| With `--best-only`, the recommended depth's tile is saved before the report is printed, and no other tile is ever written. | That the tile, the sheet and the report have the same bytes as without the option is only tested, and so is reading the option. |
 | The sheet is drawn from that slab and those counts, and from the same mix as the report. | All that it draws is only tested. Its floors are compared with the tiles pixel for pixel, its sentences on missing kinds and ground-away chips with the report's, and its bars and ticks are measured. |
 | Once it has read a recipe, a run exits with 0 only if it got as far as the report, and no picture failed to be saved. | What's printed is only tested, and so is each failure's exit code. |
-| A run succeeds without a warning only if it listed the folder, and found no tile of a depth that it didn't cut. | Telling a tile's name from any other is only tested, and so is what the warning says. It goes by names, so it can't tell if another run replaces its tiles while it's running. |
+| A run succeeds without a warning only if it listed the folder, and found no tile of a depth that it didn't cut, or with `--best-only`, of any depth but the recommended one. | Telling a tile's name from any other is only tested, and so is what the warning says. It goes by names, so it can't tell if another run replaces its tiles while it's running. |
 | A picture is saved only after a check that its name doesn't lead to the recipe. | Another program could move a file between the check and the save. |
 | A run uses no clock, and no random numbers from outside. | That the same recipe gives the same files is only tested, on one machine. |
 

@@ -170,6 +170,26 @@ fn publish(recipe: Recipe, chips: [LooseChip], options: Options) -> List<Depth> 
     is_tile or any sheet.svg returned text { path == sheet_path(folder) and bytes == text.bytes }
   }
 
+  // With --best-only, nothing is saved until a depth is recommended, and then only its tile and the
+  // sheet.
+  claim before io.save(path, _, _) {
+    folder = options.out.path()
+    if options.best_only {
+      last survey.survey returned found
+        and (path == tile_path(folder, found.best_depth()) or path == sheet_path(folder))
+    }
+  }
+
+  // Nobody is sent to a tile that wasn't saved, or that shows another depth.
+  claim before report.describe(_, _, _, found) {
+    depth = found.exposures[found.recommended].depth
+    if options.best_only {
+      any paint.ppm(painted, _, _) returned picture {
+        painted.depth == depth and io.save(tile_path(options.out.path(), depth), picture) returned _
+      }
+    }
+  }
+
   // The report comes only once the tiles and the sheet have been saved.
   claim before report.describe {
     tile_count = if options.best_only { 1 } else { recipe.depths.size }
@@ -179,19 +199,23 @@ fn publish(recipe: Recipe, chips: [LooseChip], options: Options) -> List<Depth> 
   folder = options.out.path()
   io.make_folders(folder)  // This comes first, so that a bad name doesn't waste a long pour.
   poured = pour.pour(chips, mix.far_corner(recipe), recipe.seed)
-  found = survey.survey(recipe, poured.slab, tile => {
-    if not options.best_only { save_tile(tile, poured.slab, recipe, options) }
-  })
-
-  // Tiles can be large, so the best is cut again and not kept while the others are counted.
-  if options.best_only {
-    best = tile.cut(poured.slab, survey.window_of(recipe), found.best_depth())
-    save_tile(best, poured.slab, recipe, options)
-  }
-
+  found = survey_and_save_tiles(recipe, poured.slab, options)
   save_picture(sheet_path(folder), sheet.svg(recipe, chips, poured, found), options.recipe)
   io.with_stdout(print => print(report.describe(recipe, chips, poured, found)))
   if options.best_only { [found.best_depth()] } else { recipe.depths }
+}
+
+fn survey_and_save_tiles(recipe: Recipe, slab: Slab, options: Options) -> Survey {
+  proved require recipe.has_ordered_depths()
+
+  if not options.best_only {
+    return survey.survey(recipe, slab, tile => save_tile(tile, slab, recipe, options))
+  }
+
+  // Tiles can be large, so the best is cut again and not kept while the others are counted.
+  found = survey.survey(recipe, slab, _ => {})
+  save_tile(tile.cut(slab, survey.window_of(recipe), found.best_depth()), slab, recipe, options)
+  found
 }
 
 fn save_tile(tile: Tile, slab: Slab, recipe: Recipe, options: Options) {
