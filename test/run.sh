@@ -31,6 +31,14 @@ expect_exit 0 "$PROGRAM" floor --out again
 diff first_report out
 diff -r tiles again
 
+# With --best-only, they're still the same, but only the tile that the report names is saved.
+best=$(sed -n 's/^Recommended depth: .*, in //p' first_report)
+expect_exit 0 "$PROGRAM" floor --out client --best-only
+diff first_report out
+[ "$(echo client/*)" = "client/sheet.svg client/$best" ]
+cmp tiles/sheet.svg client/sheet.svg
+cmp "tiles/$best" "client/$best"
+
 # A report that can't be written is a failure.
 if [ -c /dev/full ]; then
   expect_exit 3 sh -c '"$0" floor --out again > /dev/full' "$PROGRAM"
