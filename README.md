@@ -106,30 +106,31 @@ the recommendation, but the report ends with a line for each kind that loses any
 
 ## What's proved, and what's tested
 
-The proofs start from the recipe as it was read, and the chips as they were measured out. They're
-about points that are 0.01 mm apart.
+The proofs start from the recipe as it was read, and the chips as they were measured out. They treat the
+slab as a grid of points, 0.01 mm apart. They cover how the counts, the shares and the recommended depth
+are worked out. What the report and the warnings say, and all that the sheet shows, is only tested.
 
 | Proved | Where that stops |
 |-|-|
 | No point is in two chips, and no chip sticks out of the slab. | That the search finds room is only tested. It may leave out a chip that could have fitted. |
-| Each stone that's measured out is either in the slab, whole, or unplaced. It's counted once, under its own kind. | Printing those numbers is only tested. Mixed and Thrown are counted apart from Placed and Unplaced. |
+| Each stone that's measured out is either in the slab, whole, or unplaced. It's counted once, under its own kind. | |
 | A sprinkled chip is never sunk: if it's in the slab, the top of the box around it is at the surface. | That it lies flat, with a face at the top of that box, is only tested. So is that `fill` and the mix's parts don't move it. |
-| A chip is only found to be ground away at a depth if no point of it is deeper. | That every such chip is found is only tested, and so is counting them at the recommended depth. |
+| A chip is never taken to be ground away at a depth if any of it is deeper. | Finding and counting all that are ground away at the recommended depth is only tested. |
 | A run pours at most one slab, of the recipe's thickness. Every tile is the same square from its middle, of the recipe's size. | How much wider the slab is than the tile is only tested. |
-| A pixel is counted for a chip's color only if that chip is at the pixel's middle, at that depth, and for cement only if no chip is. The counts add up to the whole tile. | Printing the counts is only tested. |
-| The shares add up to 100%, and each is within 0.1 of a point of its count's exact share. Points off are right to the nearest 0.01. | Putting them in the report and the sheet is only tested. |
+| A pixel is counted for a chip's color only if that chip is at the pixel's middle, at that depth, and for cement only if no chip is. The counts add up to the whole tile. | |
+| The shares add up to 100%, and each is within 0.1 of a point of its count's exact share. Points off are right to the nearest 0.01. | |
 | A saved PPM has the pixels that were counted for its depth, in order. Each one's red, green and blue are within 15, out of 255, of the color that it's counted as. | The text of its header and the spelling of its name are only tested. |
-| By those counts, no depth is nearer the look than the recommended one, and every shallower one is further. With no `look`, the aim is cement 0% if anything is sprinkled, and otherwise each color's share of the mix, to within 0.01 of a point. | Naming that depth in the report and the sheet is only tested. |
+| By the pixel counts, no depth is nearer the look than the recommended one, and every shallower one is further. With no `look`, the aim is cement 0% if anything is sprinkled, and otherwise each color's share of the mix, to within 0.01 of a point. | |
 | With `--best-only`, the recommended depth's tile is saved before the report is printed, and no other tile is ever written. | That the tile, the sheet and the report have the same bytes as without the option is only tested, and so is reading the option. |
-| The sheet is drawn from that slab and those counts, and from the same mix as the report. | All that it draws is only tested. Its floors are compared with the tiles pixel for pixel, its sentences on missing kinds and ground-away chips with the report's, and its bars and ticks are measured. |
-| Once it has read a recipe, a run exits with 0 only if it got as far as the report, and no picture failed to be saved. | What's printed is only tested, and so is each failure's exit code. |
-| A run succeeds without a warning only if it listed the folder, and found no tile of a depth that it didn't cut, or with `--best-only`, of any depth but the recommended one. | Telling a tile's name from any other is only tested, and so is what the warning says. It goes by names, so it can't tell if another run replaces its tiles while it's running. |
+| The code that draws the sheet is given the same slab, chips and counts as the report. | Tests compare its floors with the tiles pixel for pixel, and its warnings with the report's. They also measure its bars and ticks. |
+| Once it has read a recipe, a run exits with 0 only if it got as far as the report, and no save had failed by then. | The proof just counts the saves. That they include the sheet, and without `--best-only` every depth's tile, is only tested. So is each failure's exit code. |
+| A run that succeeds gives a warning if it can't list the folder, or finds a tile there of a depth that it didn't cut. With `--best-only`, it warns of any tile but the recommended one. | Telling a tile's name from any other is only tested. A run goes by names, so it can't tell if another run replaces its tiles while it's running. |
 | A picture is saved only after a check that its name doesn't lead to the recipe. | Another program could move a file between the check and the save. |
 | A run uses no clock, and no random numbers from outside. | That the same recipe gives the same files is only tested, on one machine. |
 
 Reading the recipe is only tested, apart from two things that are proved of one that's accepted: its
-depths are in order and inside the slab, and its look asks for no color that has no kind of chip.
-Measuring out chips of its sizes, shapes, proportions and rates is only tested.
+depths are in order and inside the slab, and each color that its look asks for has a `chips` or
+`sprinkle` line. Measuring out chips of its sizes, shapes, proportions and rates is only tested.
 
 It isn't proved that a run finishes. Indexes, overflow and the ranges of lengths are checked at run
 time wherever the compiler can't prove them, and a check that fails stops the program.
