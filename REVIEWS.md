@@ -63,3 +63,51 @@ clear-cut than the first, since the slow run does pack more: 46% of the slab.
   tile's name, a name that isn't UTF-8, the program's own pictures as the recipe, and full or closed outputs.
 - The largest inputs: nearly 5,000,000 chips, 10,000 pixels a side, 3,000 depths, and 100 mm shards in the
   largest slab.
+
+## 2027-01-08, of 1aa25b7
+
+I found no new bug. I looked mostly at whether the floor is true to its recipe, which the last review
+hardly did. The code hasn't changed since then, so its two bugs and four questions still stand.
+
+### For the owner to decide
+
+Each recipe here also needs its `cement` and `color` lines.
+
+- **The usual tile overstates large mixed chips too, and that can change the recommendation.** Take
+  `chips rosso 16-25 chunk 5`, `chips nero 5-9 chunk 3`, `fill 40` and `thickness 19`, with seeds 1 to 30.
+  On the usual tile, rosso averages 27.5% at 4 mm, and 23 seeds recommend 3 mm. With `tile 2000`, it
+  averages 24.4%, and all 30 recommend 4 mm. README.md tells of this only under Sprinkling. Should the
+  usual tile give a wide floor's shares?
+- **A kind that gets no chips can change the recommendation.** `chips rosso 3-6 chunk 100` with `fill 35`
+  shows 37.4% at 2 mm, which is recommended. Add `chips shell 30 flake 0.01`, which gets no chips, and
+  rosso shows 26.5% there, and 3 mm is recommended. The usual thickness has gone from 12 to 60 mm, as
+  README.md says it will, and with `thickness 12` it's 36.9% and 2 mm again. Nothing says that thickness
+  matters so much. Should a recipe with no `thickness` be warned?
+- **A 20 mm shard can get into an 8 mm slab.** An earlier ticket says that they're too thick for it, and
+  its case 7 places none: `chips rosso 20 shard 1`, `fill 20`, `thickness 8`. But with `seed 2`, and 7 more
+  of the first 100 seeds, one goes in, at no more than 57% of its usual 14 mm. Sprinkled, none goes in
+  with any of those seeds. Rule 9 in NOTES.md says that each shape keeps its proportions, but a later
+  line lets mixed chips be "somewhat thinner". Should they keep two thirds, as sprinkled ones do?
+- **The sheet doesn't name a kind that's wholly unplaced.** With `chips rosso 8-14 chunk 3`,
+  `chips nero 2-4 chunk 1`, `chips verde 25 block 1`, `fill 40` and `thickness 12`, no verde goes in. The
+  report's table shows that. The sheet gives verde 0.0%, and says that "6 chips couldn't be placed", but not
+  which. It does name a kind whose share is less than one chip. Does rule 8 cover this too?
+
+### What I tried
+
+- 300 generated recipes with sprinkles, each run twice with different parts, some with negative and 64-bit
+  seeds. No sprinkled outline moved. On the second run's sheet, no two outlines overlapped beyond their
+  rounding, every warning of the report was there, and no kind showed more chips than "Ground away" left it.
+- Shapes: I measured sprinkled chips from the sheet, and poured each shape into slabs from too thin to
+  roomy. Mean lengths agree with README.md, and mean widths are within 10% of SIZE. Blocks that lie flat
+  favor a few angles, though sprinkled ones still looked random in Chromium.
+- Fairness: like kinds get like shares, even when the slab is overfull or a line is given twice. Over 40
+  seeds, two of the examples always recommend the same depth, and midnight.txt does for 32.
+- Speed: large chips with up to 2,200,000 fine ones in the mix, overfull flakes and sprinkles, and pebbles
+  too thick for the slab. The slowest took 23 s.
+- About 40 command lines, with odd folder names and options, and a recipe cut short at every byte. Each ran
+  or was refused, with no panic.
+- Files: the recipe replaced or removed during a run, the folder moved or replaced, a hard-linked copy of
+  the folder, and saves that fail. The only harm was that a failed save, with exit code 3, leaves tiles of
+  two slabs, as the last review found of Ctrl-C.
+- One, two and four cores gave the same bytes for sprinkled.txt.
