@@ -272,6 +272,21 @@ test "a picture is never saved over the recipe" with scenarios {
   })
 }
 
+fn make_link(name: Path, target: Path) {
+  scenarios.main_host().run_function(() => file_details.make_symlink(target, name))
+}
+
+test "a sheet that's a link to a kept one is refused" with scenarios {
+  with_tool(() => {
+    write_file("out/v1/sheet.svg", "kept")
+    make_link("out/sheet.svg", "v1/sheet.svg")
+    result = run_command("floor -o out")
+    expect result.exit_code == 3 and result.stdout == ""
+    expect result.stderr.ends_with("terrazzo: \"out/sheet.svg\": access is denied\n")
+    expect read_file("out/v1/sheet.svg") == "kept"
+  })
+}
+
 // Runs a recipe that has these lines, and the colors rosso and verde, from the file "mix".
 fn run_mix(lines: Str, command: Str = "mix --out out") -> CommandResult {
   write_file("mix", "cement #e0e0e0\ncolor rosso #e02020\ncolor verde #20e020\npixels 10\n{lines}")
