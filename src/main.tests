@@ -287,6 +287,36 @@ test "a sheet that's a link to a kept one is refused" with scenarios {
   })
 }
 
+test "no picture is saved through a link that has its name, wherever it leads" with scenarios {
+  option = each("", "--best-only")
+  target: Path = each("v1/kept", "nowhere", "v2/nowhere", "v1", "../kept", "latest")
+  with_tool(() => {
+    write_file("kept", "kept")
+    expect run_command("floor -o plain {option}").exit_code == 0
+    for index, name in names_in("plain") {
+      folder = "out{index}"
+      write_file("{folder}/v1/kept", "kept")
+      make_link("./{folder}/latest", "v1/kept")
+      make_link("./{folder}/{name}", target)
+
+      result = run_command("floor -o {folder} {option}")
+      expect result.exit_code == 3 and result.stdout == ""
+      expect result.stderr.ends_with("terrazzo: \"{folder}/{name}\": access is denied\n")
+      expect read_file("{folder}/v1/kept") == "kept" and read_file("kept") == "kept"
+      expect not names_in(folder).has("nowhere")
+    }
+  })
+}
+
+test "pictures are saved in a folder that's a link" with scenarios {
+  with_tool(() => {
+    write_file("v1/sheet.svg", "earlier")
+    make_link("out", "v1")
+    expect run_command("floor -o out") == run_command("floor -o plain")
+    check_pictures_match("plain", "v1")
+  })
+}
+
 // Runs a recipe that has these lines, and the colors rosso and verde, from the file "mix".
 fn run_mix(lines: Str, command: Str = "mix --out out") -> CommandResult {
   write_file("mix", "cement #e0e0e0\ncolor rosso #e02020\ncolor verde #20e020\npixels 10\n{lines}")
