@@ -21,6 +21,7 @@ None.
 12. With `--best-only`, the one tile that's saved is the one that the report recommends. No other is
     written, even for a moment.
 13. That tile, the sheet and the report are the same, byte for byte, as without the option.
+14. No picture is saved through a link that has its name.
 
 ## Other rules that a user would notice
 - The slab is wider than the tile by about one chip's length on each side, so that the tile's edges

@@ -25,7 +25,8 @@ A run deletes nothing. If the folder has tiles that it didn't write, it names th
 With `--best-only`, that includes an earlier run's tiles of the recipe's other depths.
 
 It exits with 1 for a mistake in the recipe, 2 for a wrong option or a recipe that can't be read, and
-3 if something couldn't be written.
+3 if something couldn't be written. That includes a picture whose name is taken by a symbolic link, even
+one that leads nowhere. The folder itself may be a link.
 
 ## A recipe
 

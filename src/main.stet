@@ -251,8 +251,12 @@ fn warn(message: Str) {
   }
 }
 
-fn tile_path(folder: Path, depth: Depth) -> Path { "{folder}/{report.tile_name(depth)}" }
-fn sheet_path(folder: Path) -> Path { "{folder}/sheet.svg" }
+fn tile_path(folder: Path, depth: Depth) -> Path { picture_path(folder, report.tile_name(depth)) }
+fn sheet_path(folder: Path) -> Path { picture_path(folder, "sheet.svg") }
+
+// The name goes in as data, so `io.save` refuses a link there. It would follow one whose name was
+// written out in the path.
+fn picture_path(folder: Path, name: Str) -> Path { "{folder}/{name}" }
 
 fn main() -> u8 {
   claim if result == 0 { run never failed }

@@ -39,6 +39,22 @@ diff first_report out
 cmp tiles/sheet.svg client/sheet.svg
 cmp "tiles/$best" "client/$best"
 
+# A picture isn't saved through a link, but the folder may be one.
+mkdir -p linked/v1
+echo kept > linked/v1/sheet.svg
+for target in v1/sheet.svg nowhere; do
+  ln -sf "$target" linked/sheet.svg
+  expect_exit 3 "$PROGRAM" floor --out linked --best-only
+  expect_text err '"linked/sheet.svg": access is denied'
+  [ ! -s out ]
+done
+
+[ "$(cat linked/v1/sheet.svg)" = kept ]
+[ ! -e linked/nowhere ]
+ln -s linked/v1 latest
+expect_exit 0 "$PROGRAM" floor --out latest --best-only
+cmp tiles/sheet.svg linked/v1/sheet.svg
+
 # A report that can't be written is a failure.
 if [ -c /dev/full ]; then
   expect_exit 3 sh -c '"$0" floor --out again > /dev/full' "$PROGRAM"
