@@ -711,6 +711,208 @@ test "each sprinkle line is a kind of its own" with scenarios {
   with_tool(() => { expect run_mix(lines) == CommandResult { stdout: report } })
 }
 
+test "a kind that places none of its chips is named" with scenarios {
+  lines = """
+    chips verde 25 block 1
+    fill 8
+    thickness 12
+    depths 3
+    """
+
+  report = """
+    Slab: 256 x 256 x 12 mm, seed 1
+
+    Chips  Size   Shape  Mixed  Placed  Unplaced
+    verde  25 mm  block      5       0         5
+
+    5 chips couldn't be placed, which would have filled 7.7% of the slab.
+    No verde 25 mm block could be placed.
+
+    Pixels in a tile of 200 x 200 mm
+    Depth  cement  rosso  verde  Total
+     3 mm     100      0      0    100
+
+    Visible share
+    Depth  cement  rosso  verde  Points off
+     3 mm  100.0%   0.0%   0.0%       16.00
+
+    No look was requested, so aiming for the mix itself: cement 92%, rosso 0%, verde 8%
+    Recommended depth: 3 mm, in tile-3mm.ppm
+
+    """
+
+  with_tool(() => { expect run_mix(lines) == CommandResult { stdout: report } })
+}
+
+test "unplaced kinds follow those that get no chips, with the mixed ones first" with scenarios {
+  lines = """
+    sprinkle verde 20 block 2
+    sprinkle rosso 40 block 0.01
+    chips verde 25-30 block 100
+    chips rosso 40 chunk 0.01
+    chips rosso 20 pebble 100
+    fill 20
+    thickness 4
+    depths 2
+    look cement 70%
+    """
+
+  report = """
+    Slab: 304 x 304 x 4 mm, seed 1
+
+    Chips  Size      Shape   Mixed  Placed  Unplaced
+    verde  25-30 mm  block       2       0         2
+    rosso  40 mm     chunk       0       0         0
+    rosso  20 mm     pebble      7       0         7
+
+    Sprinkled  Size   Shape  Thrown  Placed  Unplaced
+    verde      20 mm  block      13       0        13
+    rosso      40 mm  block       0       0         0
+
+    22 chips couldn't be placed, which would have filled 34.7% of the slab.
+    In a slab this small, the share of rosso 40 mm is less than one chip.
+    In a slab this small, the share of sprinkled rosso 40 mm is less than one chip.
+    No verde 25-30 mm block could be placed.
+    No rosso 20 mm pebble could be placed.
+    No sprinkled verde 20 mm block could be placed.
+
+    Pixels in a tile of 200 x 200 mm
+    Depth  cement  rosso  verde  Total
+     2 mm     100      0      0    100
+
+    Visible share
+    Depth  cement  rosso  verde  Points off
+     2 mm  100.0%   0.0%   0.0%       30.00
+
+    Requested look: cement 70%
+    Recommended depth: 2 mm, in tile-2mm.ppm
+
+    """
+
+  with_tool(() => { expect run_mix(lines) == CommandResult { stdout: report } })
+}
+
+test "each unplaced line has its own sentence, even if it's given twice" with scenarios {
+  lines = """
+    chips verde 20 pebble 1
+    chips verde 20 block 1
+    chips verde 20 block 1
+    fill 30
+    thickness 5
+    tile 100
+    depths 1 2
+    """
+
+  report = """
+    Slab: 152 x 152 x 5 mm, seed 1
+
+    Chips  Size   Shape   Mixed  Placed  Unplaced
+    verde  20 mm  pebble      3       0         3
+    verde  20 mm  block       2       0         2
+    verde  20 mm  block       2       0         2
+
+    7 chips couldn't be placed, which would have filled 30.4% of the slab.
+    No verde 20 mm pebble could be placed.
+    No verde 20 mm block could be placed.
+    No verde 20 mm block could be placed.
+
+    Pixels in a tile of 100 x 100 mm
+    Depth  cement  rosso  verde  Total
+     1 mm     100      0      0    100
+     2 mm     100      0      0    100
+
+    Visible share
+    Depth  cement  rosso  verde  Points off
+     1 mm  100.0%   0.0%   0.0%       60.00
+     2 mm  100.0%   0.0%   0.0%       60.00
+
+    No look was requested, so aiming for the mix itself: cement 70%, rosso 0%, verde 30%
+    Recommended depth: 1 mm, in tile-1mm.ppm
+
+    """
+
+  with_tool(() => {
+    expect run_mix(lines, "mix --out out --best-only") == CommandResult { stdout: report }
+  })
+}
+
+test "a kind that places some of its chips isn't said to place none" with scenarios {
+  lines = """
+    chips rosso 4 chunk 1
+    sprinkle verde 5-40 block 1
+    fill 0
+    thickness 18
+    tile 512
+    depths 17.99
+    """
+
+  report = """
+    Slab: 600 x 600 x 18 mm, seed 1
+
+    Chips  Size  Shape  Mixed  Placed  Unplaced
+    rosso  4 mm  chunk      0       0         0
+
+    Sprinkled  Size     Shape  Thrown  Placed  Unplaced
+    verde      5-40 mm  block       8       5         3
+
+    3 chips couldn't be placed, which would have filled 1.7% of the slab.
+
+    Pixels in a tile of 512 x 512 mm
+       Depth  cement  rosso  verde  Total
+    17.99 mm     100      0      0    100
+
+    Visible share
+       Depth  cement  rosso  verde  Points off
+    17.99 mm  100.0%   0.0%   0.0%      100.00
+
+    No look was requested, so aiming for the most stone: cement 0%
+    Recommended depth: 17.99 mm, in tile-17.99mm.ppm
+    Ground away at 17.99 mm: 5 of 5 sprinkled verde 5-40 mm.
+
+    """
+
+  with_tool(() => { expect run_mix(lines) == CommandResult { stdout: report } })
+}
+
+test "an unplaced kind is named even if another kind has its color" with scenarios {
+  lines = """
+    chips rosso 50 block 1
+    sprinkle rosso 10 block 0.05
+    fill 25
+    thickness 20
+    tile 90
+    depths 19
+    """
+
+  report = """
+    Slab: 200 x 200 x 20 mm, seed 1
+
+    Chips  Size   Shape  Mixed  Placed  Unplaced
+    rosso  50 mm  block      2       0         2
+
+    Sprinkled  Size   Shape  Thrown  Placed  Unplaced
+    rosso      10 mm  block       1       1         0
+
+    2 chips couldn't be placed, which would have filled 26.6% of the slab.
+    No rosso 50 mm block could be placed.
+
+    Pixels in a tile of 90 x 90 mm
+    Depth  cement  rosso  verde  Total
+    19 mm     100      0      0    100
+
+    Visible share
+    Depth  cement  rosso  verde  Points off
+    19 mm  100.0%   0.0%   0.0%      100.00
+
+    No look was requested, so aiming for the most stone: cement 0%
+    Recommended depth: 19 mm, in tile-19mm.ppm
+    Ground away at 19 mm: 1 of 1 sprinkled rosso 10 mm.
+
+    """
+
+  with_tool(() => { expect run_mix(lines) == CommandResult { stdout: report } })
+}
+
 fn names_in(folder: Str) -> List<Text> {
   scenarios.main_host().run_function(() => io.list_names("./{folder}"))
 }

@@ -236,6 +236,12 @@ test "sentences on chips that are ground away follow those on missing kinds, as 
   expect lines.join("").replace(" ", "") == (missing + lost).join("").replace(" ", "")
 }
 
+test "the sheet names blocks that are all too thick for the slab" {
+  recipe = small_recipe("chips rust 25 block 1\nfill 8\nthickness 12\ndepths 3")
+  expect read_warnings(sheet_for(Recipe { ..recipe, tile: 200 }))
+    == ["No rust 25 mm block could be placed."]
+}
+
 test "no kind is missing from a mix that's meant to have no chips" {
   expect read_warnings(sheet_for(small_recipe("chips rust 4 block 1\nfill 0"))).is_empty()
 }
