@@ -242,6 +242,49 @@ test "the sheet names blocks that are all too thick for the slab" {
     == ["No rust 25 mm block could be placed."]
 }
 
+// A kind that may be too thick for its slab, or have less than one chip's share.
+type Width = Int where 4 <= it <= 12
+data TrialKind { width: Width, shape: Shape, is_sprinkled: Bool, is_trace: Bool }
+
+test "the report and the sheet name just the kinds that have a share but no chip in the slab" (
+  kinds: [TrialKind; 5],
+  seed: Int,
+) {
+  var lines = "chips rust 5 chunk 1\nthickness 6\nfill {each(0, 30)}\ndepths 3\nseed {seed}\n"
+  for index, kind in kinds {
+    // The later names are too long for one line.
+    name = "stone{index}".repeat(1 + 10 * index)
+    word = if kind.is_sprinkled { "sprinkle" } else { "chips" }
+    amount = if kind.is_trace { "0.01" } else { "2" }
+    lines.add("color {name} red\n{word} {name} {kind.width} {kind.shape.name} {amount}\n")
+  }
+
+  recipe = small_recipe(lines)
+  (measured, pour) = (mix.measure(recipe), poured(recipe))
+  var too_few = List<Text>(), unplaced = List<Text>()
+  for (is_sprinkled, prefix) in [(false, ""), (true, "sprinkled ")] {
+    if recipe.fill == 0 and not is_sprinkled { continue }
+    for index, kind in recipe.kinds {
+      if kind.is_sprinkled() != is_sprinkled or pour.placed_of(index) > 0 { continue }
+      name = "{prefix}{recipe.materials[kind.material].name} {mm(kind.largest)} mm"
+      if pour.unplaced_of(index) == 0 {
+        too_few.push("In a slab this small, the share of {name} is less than one chip.")
+      } else {
+        unplaced.push("No {name} {kind.shape.name} could be placed.")
+      }
+    }
+  }
+
+  found = survey(recipe, pour.slab, _ => {})
+  printed = report.describe(recipe, measured, pour, found)
+  paragraph = [report.describe_unplaced(recipe, pour)] + too_few + unplaced
+  expect printed.contains("\n\n{paragraph.join("\n")}\n\n")
+
+  sentences = too_few + unplaced + report.describe_ground_away(recipe, pour, 3)
+  expect read_warnings(svg(recipe, measured, pour, found)).join("").replace(" ", "")
+    == sentences.join("").replace(" ", "")
+}
+
 test "no kind is missing from a mix that's meant to have no chips" {
   expect read_warnings(sheet_for(small_recipe("chips rust 4 block 1\nfill 0"))).is_empty()
 }
