@@ -14,7 +14,8 @@ None.
 6. The same recipe always gives the same floor.
 7. After a run that succeeds, every tile in the folder is from its slab, or the user has been told
    otherwise.
-8. The sheet tells of every missing kind that the report does, and of every kind that's ground away.
+8. The report and the sheet name every kind that has a share but no chip in the slab, and every kind
+   that's ground away.
 9. Each shape keeps its proportions, whether it's mixed or sprinkled.
 10. Every sprinkled chip either touches the surface or is reported as unplaced.
 11. Changing only `fill` or the mix's parts moves no sprinkled chip.
@@ -37,9 +38,11 @@ None.
   need be. So where the chips barely fit, they're somewhat thinner than usual, and more numerous.
 - Each kind gets its share of the volume to the nearest chip, even where that leaves it well short.
   It gets none only if the share is too small for its smallest size. The report then says so, unless
-  it's a mixed kind and `fill` is 0. The sheet has the same sentences in the same order, under its line
-  on unplaced chips, and then those on chips that are ground away. None is cut off or printed over
-  anything: one that's too long goes on to further lines.
+  it's a mixed kind and `fill` is 0.
+- The sentences on kinds that get no chips come before those on kinds that place none. Each group has
+  the mixed kinds and then the sprinkled ones, in the recipe's order. The sheet has the same sentences in
+  the same order, under its line on unplaced chips, and then those on chips that are ground away. None is
+  cut off or printed over anything: one that's too long goes on to further lines.
 - A kind has at most 400 different stones, so a sprinkle of more chips than that repeats their outlines.
 - A sprinkled chip whose lowest point is just at the recommended depth is ground away.
 - `fill` leaves out all the volume that the rates ask for, even if some of those chips are unplaced.

@@ -9,8 +9,8 @@ that slab to several depths, and recommends the depth that's nearest the look yo
 The folder gets a tile for each depth, such as `tile-3mm.ppm`, and `sheet.svg`, which shows them side
 by side in a browser. The printed report has the chips that couldn't be placed, by kind, each color's
 pixels and visible share at each depth, and the recommendation. examples/midnight.txt has every shape.
-If a kind's share is less than one chip, or sprinkled chips would be ground away, the report and the
-sheet both say so.
+If a kind's share is less than one chip, if none of its chips could be placed, or if sprinkled chips would
+be ground away, the report and the sheet both say so, and name the kind.
 
 With `--best-only`, before or after the other arguments, the folder gets just `sheet.svg` and the
 recommended depth's tile. Those two and the report are the same as without it, so every depth is still

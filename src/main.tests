@@ -38,6 +38,7 @@ test "the report has unplaced chips, pixels, shares and a recommended depth" wit
     rust   9 mm    block      3       0         3
 
     3 chips couldn't be placed, which would have filled 13.1% of the slab.
+    No rust 9 mm block could be placed.
 
     Pixels in a tile of 20 x 20 mm
     Depth  cement  rust  coal  Total
@@ -506,6 +507,7 @@ test "20 mm shards are too thick for an 8 mm slab" with scenarios {
     rosso  20 mm  shard     26       0        26
 
     26 chips couldn't be placed, which would have filled 20.2% of the slab.
+    No rosso 20 mm shard could be placed.
 
     Pixels in a tile of 200 x 200 mm
     Depth  cement  rosso  verde  Total
@@ -608,6 +610,7 @@ test "a sprinkled chip that's too thick is unplaced, and the aim is the most sto
     verde      20 mm  block       1       0         1
 
     1 chip couldn't be placed, which would have filled 0.1% of the slab.
+    No sprinkled verde 20 mm block could be placed.
 
     Pixels in a tile of 1156 x 1156 mm
     Depth  cement  rosso  verde  Total

@@ -50,22 +50,29 @@ fn describe_pour(recipe: Recipe, measured: [LooseChip], pour: Pour) -> Text {
 
   var tables = table_of(mixed, labels: 3)
   if recipe.has_sprinkle() { tables.add("\n{table_of(sprinkled, labels: 3)}") }
-  warnings = lines_of(describe_missing(recipe, measured))
+  warnings = lines_of(describe_missing(recipe, measured, pour))
   "Slab: {side} x {side} x {mm(recipe.thickness)} mm, seed {recipe.seed}\n\n"
     + "{tables}\n{describe_unplaced(recipe, pour)}\n{warnings}"
 }
 
-// Returns a sentence for each kind that has a share but got no chips, with the mixed kinds first.
-pub fn describe_missing(recipe: Recipe, measured: [LooseChip]) -> List<Text> {
-  var missing = List<Kind>()
+// Returns a sentence for each kind that has a share but no chip in the slab. Those that got no
+// chips come before those that placed none, and of each, the mixed kinds come first.
+pub fn describe_missing(recipe: Recipe, measured: [LooseChip], pour: Pour) -> List<Text> {
+  var missing = List<(Kind, Bool)>()
   for index, kind in recipe.kinds {
     has_share = kind.is_sprinkled() or recipe.fill > 0
-    if has_share and not measured.any(chip => chip.kind == index) { missing.push(kind) }
+    if has_share and not pour.slab.chips.any(chip => chip.kind == index) {
+      missing.push((kind, measured.any(chip => chip.kind == index)))
+    }
   }
 
-  missing.sort_by(kind => kind.is_sprinkled())
-  missing.map(kind => {
-    "In a slab this small, the share of {describe_kind(recipe, kind)} is less than one chip."
+  missing.sort_by(((kind, has_chips)) => (has_chips, kind.is_sprinkled()))
+  missing.map(((kind, has_chips)) => {
+    if has_chips {
+      "No {describe_kind(recipe, kind)} {kind.shape.name} could be placed."
+    } else {
+      "In a slab this small, the share of {describe_kind(recipe, kind)} is less than one chip."
+    }
   })
 }
 

@@ -42,6 +42,7 @@ test "each table has its own kinds in the recipe's order, however their lines ar
     4 chips couldn't be placed, which would have filled 16.5% of the slab.
     In a slab this small, the share of coal 7 mm is less than one chip.
     In a slab this small, the share of sprinkled coal 8 mm is less than one chip.
+    No sprinkled coal 9 mm block could be placed.
 
     """
 }

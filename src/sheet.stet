@@ -34,8 +34,8 @@ pub fn svg(recipe: Recipe, measured: [LooseChip], pour: Pour, survey: Survey) ->
   panel_height = tile_side + caption_height + line_height * recipe.materials.size + gap / 2
   width = gap + columns * (tile_side + gap)
   best = survey.best_depth()
-  sentences =
-    report.describe_missing(recipe, measured) + report.describe_ground_away(recipe, pour, best)
+  sentences = report.describe_missing(recipe, measured, pour)
+    + report.describe_ground_away(recipe, pour, best)
   warnings = draw_warnings(sentences, width - 2 * gap)
   panels_top = heading_height + warnings.size * line_height
   height = panels_top + count.ceil_div(columns) * panel_height + gap / 2

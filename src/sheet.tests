@@ -185,9 +185,10 @@ fn read_warnings(sheet: Str) -> List<Text> {
 
 test "the sheet has the report's sentences on missing kinds, in order, however many there are" {
   count = each(0, 1, 2, 60)
+  width = each(8, 20)
   traces = List.filled_by(count, index => "chips coal {90 - index} block 0.01")
   recipe = small_recipe("""
-    chips rust {each(8, 20)} block 100
+    chips rust {width} block 100
     {traces.join("\n")}
     fill 20
     thickness 12
@@ -197,9 +198,11 @@ test "the sheet has the report's sentences on missing kinds, in order, however m
   (mixed, pour) = (mix.measure(recipe), poured(recipe))
   found = survey(recipe, pour.slab, _ => {})
   printed = report.describe(recipe, mixed, pour, found)
-  sentences = printed.lines().filter(line => line.ends_with("less than one chip."))
-  expect sentences.size == count
-  expect read_warnings(svg(recipe, mixed, pour, found)).join("\n") == sentences.join("\n")
+  too_few = printed.lines().filter(line => line.ends_with("less than one chip."))
+  unplaced = printed.lines().filter(line => line.ends_with("could be placed."))
+  expect too_few.size == count and unplaced.size == Int(width == 20)
+  expect read_warnings(svg(recipe, mixed, pour, found)).join("\n")
+    == (too_few + unplaced).join("\n")
 }
 
 test "no sentence is cut off or hides anything, whatever its name's length or script" {
