@@ -1,0 +1,24 @@
+#!/bin/sh
+# A sprinkle and a mix together take at most three times as long as they do apart.
+set -eu
+
+# Prints the seconds that these lines of a recipe take. It's processor time, so that other work on
+# the machine matters little.
+seconds() {
+  printf '%s\n' 'cement white' 'color marble tan' 'color brass gold' "$@" > floor
+  used=$("$PROGRAM" floor --out tiles > report && times) || exit
+  echo "$used" | awk -F '[ms]' 'NR == 2 { print 60 * $1 + $2 }'
+}
+
+# Takes a `sprinkle` line, and then the rest of the recipe.
+check() {
+  sprinkle_alone=$(seconds "$@" 'fill 0')
+  mix_alone=$(shift && seconds "$@")
+  together=$(seconds "$@")
+  echo "$*: $together s together, and $sprinkle_alone + $mix_alone s apart"
+  awk "BEGIN { exit !($together <= 3 * ($sprinkle_alone + $mix_alone)) }" || status=1
+}
+
+status=0
+check 'sprinkle brass 0.5-1 chunk 0.5' 'chips marble 60-100 flake 1' 'thickness 25' 'tile 600'
+exit $status
