@@ -42,12 +42,15 @@ pub fn pour(chips: [LooseChip], far_corner: Point, seed: Int) -> Pour {
   }
 
   var slab = Slab(far_corner, cell_size(far_corner, chips.size)), unplaced = List<LooseChip>()
-  var rng = random.stream(seed, 0), drops = most_drops
+  var rng = random.stream(seed, 0), drops = most_drops, first_mixed: Size = 0
   for index, loose in chips {
     // A crowded surface says nothing about the room under it.
-    if index > 0 and chips[index - 1].is_sprinkled and not loose.is_sprinkled { drops = most_drops }
+    if index > 0 and chips[index - 1].is_sprinkled and not loose.is_sprinkled {
+      drops = most_drops
+      first_mixed = slab.chips.size
+    }
 
-    if find_room(slab, loose, drops, edit rng) is some(center) {
+    if find_room(slab, loose, first_mixed, drops, edit rng) is some(center) {
       if slab.place(Chip(loose.kind, loose.stone, center)) {
         drops = most_drops
         continue
@@ -70,37 +73,58 @@ fn cell_size(far_corner: Point, chip_count: Size) -> Int {
   rounded((4.0 * volume_each).cbrt()) + 1
 }
 
-fn find_room(slab: Slab, loose: LooseChip, drops: Int, edit rng: Rng) -> Point? {
+// `first_mixed` is where the mix starts in the slab's chips, or 0 if it hasn't started.
+fn find_room(slab: Slab, loose: LooseChip, first_mixed: Size, drops: Int, edit rng: Rng) -> Point? {
   claim if loose.is_sprinkled and result is some(center) {
     center.z + loose.stone.bounds.low.z == slab.bounds.low.z
   }
 
   var allowed = try slab.bounds.room_for(loose.stone.bounds)
   if loose.is_sprinkled { allowed.high.z = allowed.low.z }
-  for _ in 0..drops {
-    start = Point {
+  var drops_left = drops
+  while drops_left > 0 {
+    drops_left -= 1
+    var start = Point {
       x: rng.between(allowed.low.x, allowed.high.x),
       y: rng.between(allowed.low.y, allowed.high.y),
       z: rng.between(allowed.low.z, allowed.high.z),
     }
 
     if slab.chip_at(start) is not none { continue }
-    if nudge(slab, loose, start, allowed) is some(center) { return center }
+
+    // Most drops get wedged in the mix, and it's quicker to find that out without the sprinkle.
+    if first_mixed > 0 {
+      start = nudge(slab, loose, start, allowed, first_mixed, edit drops_left) else continue
+    }
+
+    if nudge(slab, loose, start, allowed, 0, edit drops_left) is some(center) { return center }
   }
 
   none
 }
 
 // Lets the neighbors push the chip until it's clear of them all. Returns none if it gets wedged.
-fn nudge(slab: Slab, loose: LooseChip, start: Point, allowed: Bounds) -> Point? {
+// The slab's chips before `first` are ignored.
+fn nudge(
+  slab: Slab,
+  loose: LooseChip,
+  start: Point,
+  allowed: Bounds,
+  first: Size,
+  edit drops_left: Int,
+) -> Point? {
   var center = start, last_strain = F64.infinity()
   for _ in 0..most_nudges {
     chip = Chip(loose.kind, loose.stone, center)
 
     // The order of the pushes affects their rounding. It follows the slab's cells, whose size
     // depends on the mix, and the mix mustn't move a sprinkled chip.
-    var neighbors = slab.chips_near(chip.bounds)
+    var neighbors = slab.chips_near(chip.bounds, first)
     if loose.is_sprinkled { neighbors.sort() }
+
+    // A large chip can be near thousands of sprinkled ones, which is slow, and so uses up its
+    // drops. A hundred neighbors cost one, and ten thousand cost ten.
+    drops_left -= neighbors.size.isqrt() / 10
 
     var push = Vec3<F64>.zero(), strain = 0.0
     for index in neighbors {

@@ -8,7 +8,7 @@ pub type Slab {
   pub readonly bounds: Bounds,
   pub readonly chips: List<Chip>,
   grid: Grid,
-  cells: List<List<Size>>,  // For each cell, the chips whose boxes reach into it.
+  cells: List<List<Size>>,  // For each cell, the chips whose boxes reach into it, in order.
 }
   // No point is part of two chips.
   claim every i, first in @chips {
@@ -95,12 +95,18 @@ pub fn Slab.chip_at(self, point: Point) -> Size? {
   none
 }
 
-// Returns the position in `chips` of each one whose box meets this one.
-pub fn Slab.chips_near(self, bounds: Bounds) -> List<Size> {
+// Returns the position in `chips`, from `first` on, of each one whose box meets this one.
+pub fn Slab.chips_near(self, bounds: Bounds, first: Size) -> List<Size> {
   var near = List<Size>()
   for cell in @grid.cells_in(bounds) {
-    for index in @cells[cell] {
-      if @chips[index].bounds.meets(bounds) { near.push_unique(index) }
+    for index in reverse @cells[cell] {
+      if index < first { break }
+      other = @chips[index].bounds
+      if not other.meets(bounds) { continue }
+
+      // A chip may be in many of the cells, but just one has this corner of the boxes' overlap.
+      corner = bounds.nearest(other.low.x, other.low.y, other.low.z)
+      if @grid.cell_at(corner) == cell { near.push(index) }
     }
   }
 

@@ -19,6 +19,25 @@ test "a point is in a chip or in the cement" {
   expect slab.chip_at(at(640, 640, 200)) is none and slab.chip_at(at(-5, 5000, 0)) is none
 }
 
+test "each chip that's near is found just once" (
+  chips: List<(u8, u8, u8, u8)>,
+  cell_size: u8,
+  skipped: u8,
+) {
+  var slab = Slab(at(320, 320, 320), Int(cell_size) + 20)
+  for (x, y, z, radius) in chips {
+    center = at(Int(x) + 50, Int(y) + 50, Int(z) + 50)
+    (bounds, first) = (diamond(center, radius).bounds, skipped % (slab.chips.size + 1))
+    near = slab.chips_near(bounds, first)
+    for index, chip in slab.chips {
+      expect near.count(found => found == index)
+        == Int(index >= first and chip.bounds.meets(bounds))
+    }
+
+    _ = slab.place(diamond(center, Int(radius) / 4))
+  }
+}
+
 test "the cells never change whether a chip fits" (chips: List<(u8, u8, u8, u8)>, cell_size: u8) {
   var slab = Slab(at(320, 320, 320), Int(cell_size) + 20)
   for (x, y, z, radius) in chips {
