@@ -34,4 +34,14 @@ status=0
 check 1.5 'chips rosso 16-25 chunk 5' 'chips nero 5-9 chunk 3' 'fill 40' 'thickness 19'
 check 1.5 'sprinkle rosso 16-25 chunk 10' 'chips nero 5-9 chunk 1' 'fill 0' 'thickness 19'
 [ "$(cat usual wide | grep -c 'Every chip was placed')" -eq 102 ]
+
+check 1.5 'chips rosso 20-30 block 1' 'chips nero 15 block 1' 'fill 20' 'thickness 30'
+check 1.5 'chips rosso 30-40 flake 1' 'fill 20' 'thickness 15'
+check 1.5 'chips rosso 10-20 shard 1' 'fill 20' 'thickness 19'
+check 1.5 'sprinkle rosso 60-100 flake 8' 'chips nero 20-30 chunk 1' 'fill 10' 'thickness 30'
+check 1.5 'sprinkle rosso 40-60 pebble 20' 'chips nero 5-9 chunk 1' 'fill 0' 'thickness 50'
+
+# These two are crowded.
+check 3 'chips rosso 16-25 chunk 1' 'thickness 19'
+check 3 'sprinkle rosso 16-25 chunk 16' 'chips nero 5-9 chunk 1' 'fill 0' 'thickness 19'
 exit $status
