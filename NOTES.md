@@ -23,10 +23,12 @@ None.
     written, even for a moment.
 13. That tile, the sheet and the report are the same, byte for byte, as without the option.
 14. No picture is saved through a link that has its name.
+15. Averaged over seeds, the usual tile shows a wide floor's shares, as nearly as README.md says.
 
 ## Other rules that a user would notice
 - The slab is wider than the tile by about one chip's length on each side, so that the tile's edges
-  look like its middle. The numbers of chips in the report are for the whole slab.
+  look like its middle. Chips that would cross the slab's sides lie against them, outside the tile. The
+  numbers of chips in the report are for the whole slab.
 - No chip stands above the surface, so a depth of 0 shows little but cement and the faces of sprinkled
   chips. Of the mix, small chips show first.
 - Sprinkled chips are placed first and then the mix, each from the largest volume to the smallest.

@@ -43,14 +43,14 @@ test "the report has unplaced chips, pixels, shares and a recommended depth" wit
     Pixels in a tile of 20 x 20 mm
     Depth  cement  rust  coal  Total
      0 mm   1,600     0     0  1,600
-     1 mm   1,346   131   123  1,600
-     3 mm     915   638    47  1,600
+     1 mm   1,318   170   112  1,600
+     3 mm     991   545    64  1,600
 
     Visible share
     Depth  cement   rust  coal  Points off
      0 mm  100.0%   0.0%  0.0%       25.00
-     1 mm   84.1%   8.2%  7.7%        6.81
-     3 mm   57.2%  39.9%  2.9%       24.88
+     1 mm   82.4%  10.6%  7.0%        4.38
+     3 mm   61.9%  34.1%  4.0%       19.06
 
     Requested look: cement 80%, coal 5%
     Recommended depth: 1 mm, in tile-1mm.ppm
@@ -946,15 +946,15 @@ test "--best-only reports every depth, and saves the sheet and the recommended t
 
     Pixels in a tile of 40 x 40 mm
       Depth  cement  rosso  verde  Total
-    0.25 mm   1,581     11      8  1,600
-     1.5 mm   1,310    112    178  1,600
-       4 mm   1,007    472    121  1,600
+    0.25 mm   1,573      9     18  1,600
+     1.5 mm   1,306    112    182  1,600
+       4 mm   1,032    406    162  1,600
 
     Visible share
       Depth  cement  rosso  verde  Points off
-    0.25 mm   98.8%   0.7%   0.5%       18.81
-     1.5 mm   81.9%   7.0%  11.1%        1.88
-       4 mm   62.9%  29.5%   7.6%       17.06
+    0.25 mm   98.3%   0.6%   1.1%       18.31
+     1.5 mm   81.6%   7.0%  11.4%        1.63
+       4 mm   64.5%  25.4%  10.1%       15.50
 
     Requested look: cement 80%
     Recommended depth: 1.5 mm, in tile-1.5mm.ppm
@@ -973,6 +973,55 @@ test "--best-only reports every depth, and saves the sheet and the recommended t
 
     present = run_command("out/tile-1.5mm.ppm --out other")
     expect present.exit_code == 1 and present.stdout == "" and present.stderr.contains("P6")
+  })
+}
+
+test "--best-only saves no deeper tile of a floor that has no chips" with scenarios {
+  text = """
+    cement #404040
+    color rosso #602828
+    color verde #286028
+    chips rosso 4-6 chunk 2
+    chips verde 2-3 pebble 1
+    fill 0
+    tile 40
+    pixels 40
+    depths 1.5 4
+    look cement 80%
+    """
+
+  report = """
+    Slab: 56 x 56 x 12 mm, seed 1
+
+    Chips  Size    Shape   Mixed  Placed  Unplaced
+    rosso  4-6 mm  chunk       0       0         0
+    verde  2-3 mm  pebble      0       0         0
+
+    Every chip was placed.
+
+    Pixels in a tile of 40 x 40 mm
+     Depth  cement  rosso  verde  Total
+    1.5 mm   1,600      0      0  1,600
+      4 mm   1,600      0      0  1,600
+
+    Visible share
+     Depth  cement  rosso  verde  Points off
+    1.5 mm  100.0%   0.0%   0.0%       20.00
+      4 mm  100.0%   0.0%   0.0%       20.00
+
+    Requested look: cement 80%
+    Recommended depth: 1.5 mm, in tile-1.5mm.ppm
+
+    """
+
+  with_tool(() => {
+    write_file("mix", text)
+    expect run_command("mix --out out --best-only") == CommandResult { stdout: report }
+
+    missing = run_command("out/tile-4mm.ppm --out other")
+    expect missing.exit_code == 2
+      and missing.stdout == ""
+      and missing.stderr.contains("tile-4mm.ppm")
   })
 }
 

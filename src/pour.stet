@@ -18,6 +18,11 @@ const most_nudges = 24
 // Going a little too far finds more room than stopping at the neighbors' faces.
 const overshoot = 1.3
 
+// A ring is a square around the slab's middle, given as the fraction of the slab that it encloses.
+// Each chip is first dropped on the ring that's this far on from the last one's. The golden ratio
+// spreads them evenly, so that the tile gets nearly its share of the chips with any seed.
+const ring_step = 0.6180339887
+
 pub data Pour { slab: Slab, unplaced: List<LooseChip> }
 
 pub fn pour(chips: [LooseChip], far_corner: Point, seed: Int) -> Pour {
@@ -43,6 +48,7 @@ pub fn pour(chips: [LooseChip], far_corner: Point, seed: Int) -> Pour {
 
   var slab = Slab(far_corner, cell_size(far_corner, chips.size)), unplaced = List<LooseChip>()
   var rng = random.stream(seed, 0), drops = most_drops, first_mixed: Size = 0
+  var ring = rng.float()
   for index, loose in chips {
     // A crowded surface says nothing about the room under it.
     if index > 0 and chips[index - 1].is_sprinkled and not loose.is_sprinkled {
@@ -50,7 +56,9 @@ pub fn pour(chips: [LooseChip], far_corner: Point, seed: Int) -> Pour {
       first_mixed = slab.chips.size
     }
 
-    if find_room(slab, loose, first_mixed, drops, edit rng) is some(center) {
+    ring += ring_step
+    if ring >= 1.0 { ring -= 1.0 }
+    if find_room(slab, loose, ring, first_mixed, drops, edit rng) is some(center) {
       if slab.place(Chip(loose.kind, loose.stone, center)) {
         drops = most_drops
         continue
@@ -74,22 +82,38 @@ fn cell_size(far_corner: Point, chip_count: Size) -> Int {
 }
 
 // `first_mixed` is where the mix starts in the slab's chips, or 0 if it hasn't started.
-fn find_room(slab: Slab, loose: LooseChip, first_mixed: Size, drops: Int, edit rng: Rng) -> Point? {
+fn find_room(
+  slab: Slab,
+  loose: LooseChip,
+  ring: F64,
+  first_mixed: Size,
+  drops: Int,
+  edit rng: Rng,
+) -> Point? {
   claim if loose.is_sprinkled and result is some(center) {
     center.z + loose.stone.bounds.low.z == slab.bounds.low.z
   }
 
   var allowed = try slab.bounds.room_for(loose.stone.bounds)
   if loose.is_sprinkled { allowed.high.z = allowed.low.z }
+  Bounds { low, high } = loose.stone.bounds
+  half_width = (high.x - low.x + high.y - low.y) / 4
+
   var drops_left = drops
   while drops_left > 0 {
-    drops_left -= 1
-    var start = Point {
-      x: rng.between(allowed.low.x, allowed.high.x),
-      y: rng.between(allowed.low.y, allowed.high.y),
-      z: rng.between(allowed.low.z, allowed.high.z),
+    // A chip finds room less often against a side, so retries reach out to where it would just
+    // touch the slab. It leaves its own ring after the first of them.
+    (x, y) = match drops - drops_left {
+      0 => spot_on(ring, slab, 0, edit rng)
+      1 => spot_on(ring, slab, half_width, edit rng)
+      else => spot_on(rng.float(), slab, half_width, edit rng)
     }
 
+    drops_left -= 1
+
+    // A chip that would cross a side is slid in against it. If the sides turned chips away, they'd
+    // crowd into the tile, which would then show more of them than a wide floor does.
+    var start = allowed.nearest(x, y, rng.between(allowed.low.z, allowed.high.z))
     if slab.chip_at(start) is not none { continue }
 
     // Most drops get wedged in the mix, and it's quicker to find that out without the sprinkle.
@@ -101,6 +125,15 @@ fn find_room(slab: Slab, loose: LooseChip, first_mixed: Size, drops: Int, edit r
   }
 
   none
+}
+
+// Returns the x and y of a random spot on a ring, as if the slab were `beyond` wider on each side.
+fn spot_on(ring: F64, slab: Slab, beyond: Int, edit rng: Rng) -> (Int, Int) {
+  edge = if rng.chance(0.5) { ring.sqrt() } else { -ring.sqrt() }
+  along = edge * (2.0 * rng.float() - 1.0)
+  (across, down) = if rng.chance(0.5) { (edge, along) } else { (along, edge) }
+  (x, y) = (slab.bounds.high.x / 2, slab.bounds.high.y / 2)
+  (x + rounded(across * F64(x + beyond)), y + rounded(down * F64(y + beyond)))
 }
 
 // Lets the neighbors push the chip until it's clear of them all. Returns none if it gets wedged.

@@ -74,6 +74,13 @@ if [ -c /dev/full ]; then
   expect_exit 3 sh -c '"$0" floor --out again 2> /dev/full' "$PROGRAM"
 fi
 
+# Each example leaves out chips that would have filled at most this percent of its slab.
+for example in midnight:1 sprinkled:4.3 venetian:1; do
+  expect_exit 0 "$PROGRAM" "$(dirname "$0")/../examples/${example%:*}.txt" --out example --best-only
+  lost=$(sed -n 's/.*would have filled \(.*\)% of.*/\1/p' out)
+  awk "BEGIN { exit !(${lost:-0} <= ${example#*:}) }"
+done
+
 # The smallest slab, overfilled.
 printf 'cement ivory\ncolor rust red\nchips rust 0.5 flake 1\nfill 100\n' > least
 printf 'tile 1\nthickness 1\npixels 1\ndepths 0 0.99\n' >> least
