@@ -2,13 +2,7 @@
 # A sprinkle and a mix together take at most three times as long as they do apart.
 set -eu
 
-# Prints the seconds that these lines of a recipe take. It's processor time, so that other work on
-# the machine matters little.
-seconds() {
-  printf '%s\n' 'cement white' 'color marble tan' 'color brass gold' "$@" > floor
-  used=$("$PROGRAM" floor --out tiles > report && times) || exit
-  echo "$used" | awk -F '[ms]' 'NR == 2 { print 60 * $1 + $2 }'
-}
+. "$(dirname "$0")/timing.sh"
 
 # Takes a `sprinkle` line, and then the rest of the recipe.
 check() {
