@@ -26,4 +26,8 @@ status=0
 loose=$(seconds_per_chip '1-2 chunk' 'fill 20' 'tile 600')
 check '1-2 chunk' 80 44
 check '0.5-1 chunk' 30 44
+check '2 block' 80 34
+check '2-3 flake' 80 39.5
+check '1-2 shard' 80 42
+check '1-2 pebble' 80 48
 exit $status
