@@ -33,7 +33,8 @@ None.
   chips. Of the mix, small chips show first.
 - Sprinkled chips are placed first and then the mix, each from the largest volume to the smallest.
   Mixed flakes and shards lie nearly flat.
-- The search for room gives up sooner on a large chip that barely fits under a fine sprinkle.
+- The search for room gives up sooner on fine chips in an overfull slab, and on a large chip that barely
+  fits under a fine sprinkle.
 - A sprinkled chip is rolled flush: the face that's broadest for the chip's height is level with the
   surface. It starts as a box of just its shape's usual proportions, and never ends up under two thirds
   of the usual thickness, however thin the slab.

@@ -75,6 +75,10 @@ points. The depth with the fewest is recommended, and a tie goes to the shallowe
 Chips of one size fill about 30% to 40% of a slab, and a mix of large and fine ones about 60%. If many
 are unplaced, add finer chips or lower `fill`. A real pour may pack more tightly than this.
 
+A fine mix is slow if it asks for about as many chips as will fit, or more. At the usual settings, 1-2 mm
+chunks take about 20 seconds, and 0.5-1 mm ones about three minutes, with nothing printed until the end. A
+lower `fill` is quicker: the finer of those takes about 40 seconds with `fill 40`, and 10 with `fill 30`.
+
 The usual depths stop at 6 mm, since floors are seldom ground deeper. Large chips show less than their
 share at those depths: 30 mm chunks show only about half of theirs at 6 mm.
 

@@ -43,14 +43,14 @@ test "the report has unplaced chips, pixels, shares and a recommended depth" wit
     Pixels in a tile of 20 x 20 mm
     Depth  cement  rust  coal  Total
      0 mm   1,600     0     0  1,600
-     1 mm   1,318   170   112  1,600
-     3 mm     991   545    64  1,600
+     1 mm   1,387   142    71  1,600
+     3 mm     996   527    77  1,600
 
     Visible share
     Depth  cement   rust  coal  Points off
      0 mm  100.0%   0.0%  0.0%       25.00
-     1 mm   82.4%  10.6%  7.0%        4.38
-     3 mm   61.9%  34.1%  4.0%       19.06
+     1 mm   86.7%   8.9%  4.4%        7.25
+     3 mm   62.3%  32.9%  4.8%       17.94
 
     Requested look: cement 80%, coal 5%
     Recommended depth: 1 mm, in tile-1mm.ppm
@@ -946,15 +946,15 @@ test "--best-only reports every depth, and saves the sheet and the recommended t
 
     Pixels in a tile of 40 x 40 mm
       Depth  cement  rosso  verde  Total
-    0.25 mm   1,573      9     18  1,600
-     1.5 mm   1,306    112    182  1,600
-       4 mm   1,032    406    162  1,600
+    0.25 mm   1,575     16      9  1,600
+     1.5 mm   1,305    163    132  1,600
+       4 mm   1,011    429    160  1,600
 
     Visible share
       Depth  cement  rosso  verde  Points off
-    0.25 mm   98.3%   0.6%   1.1%       18.31
-     1.5 mm   81.6%   7.0%  11.4%        1.63
-       4 mm   64.5%  25.4%  10.1%       15.50
+    0.25 mm   98.4%   1.0%   0.6%       18.44
+     1.5 mm   81.6%  10.2%   8.2%        1.56
+       4 mm   63.2%  26.8%  10.0%       16.81
 
     Requested look: cement 80%
     Recommended depth: 1.5 mm, in tile-1.5mm.ppm

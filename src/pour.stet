@@ -2,9 +2,8 @@
 // neighbors. Sprinkled chips stay at the surface, and should come first. So should large ones, so
 // that the small ones fill the gaps.
 import random { Rng }
-import vectors { Vec3 }
 import ./chip { Chip }
-import ./geometry { Bounds, Point, origin, rounded }
+import ./geometry { Bounds, Point, origin, rounded, units_per_mm }
 import ./mix { LooseChip }
 import ./slab { Slab }
 
@@ -12,6 +11,10 @@ import ./slab { Slab }
 // tries for the next, until one fits again, so that an overfull mix doesn't take all day.
 const most_drops = 800
 const fewest_drops = 25
+
+// A chip that fits brings the tries back to this many for each millimeter of its size. Fine chips
+// get fewer, since there are so many of them, and each fills so little.
+const drops_per_mm = 130
 
 const most_nudges = 24
 
@@ -60,7 +63,7 @@ pub fn pour(chips: [LooseChip], far_corner: Point, seed: Int) -> Pour {
     if ring >= 1.0 { ring -= 1.0 }
     if find_room(slab, loose, ring, first_mixed, drops, edit rng) is some(center) {
       if slab.place(Chip(loose.kind, loose.stone, center)) {
-        drops = most_drops
+        drops = drops_after_fit(loose, drops)
         continue
       }
     }
@@ -74,6 +77,12 @@ pub fn pour(chips: [LooseChip], far_corner: Point, seed: Int) -> Pour {
 
 pub fn Pour.placed_of(self, kind: Size) -> Size { @slab.chips.count(chip => chip.kind == kind) }
 pub fn Pour.unplaced_of(self, kind: Size) -> Size { @unplaced.count(chip => chip.kind == kind) }
+
+// Each fit adds at least one, so the tries are all won back if chips keep fitting.
+fn drops_after_fit(loose: LooseChip, drops: Int) -> Int {
+  size = max(rounded(loose.volume.cbrt()), units_per_mm)
+  min(max(drops + 1, drops_per_mm * size / units_per_mm), most_drops)
+}
 
 // This gives the slab about one cell for every four chips.
 fn cell_size(far_corner: Point, chip_count: Size) -> Int {
@@ -146,12 +155,10 @@ fn nudge(
   first: Size,
   edit drops_left: Int,
 ) -> Point? {
-  var center = start, last_strain = F64.infinity()
+  var chip = Chip(loose.kind, loose.stone, start), last_strain = F64.infinity()
   for _ in 0..most_nudges {
-    chip = Chip(loose.kind, loose.stone, center)
-
-    // The order of the pushes affects their rounding. It follows the slab's cells, whose size
-    // depends on the mix, and the mix mustn't move a sprinkled chip.
+    // The order of the pushes decides where the chip ends up. It follows the slab's cells, whose
+    // size depends on the mix, and the mix mustn't move a sprinkled chip.
     var neighbors = slab.chips_near(chip.bounds, first)
     if loose.is_sprinkled { neighbors.sort() }
 
@@ -159,21 +166,25 @@ fn nudge(
     // drops. A hundred neighbors cost one, and ten thousand cost ten.
     drops_left -= neighbors.size.isqrt() / 10
 
-    var push = Vec3<F64>.zero(), strain = 0.0
+    // Moving at each push finds room in far fewer drops than moving once by their sum.
+    var strain = 0.0
     for index in neighbors {
       escape = chip.escape_from(slab.chips[index]) else continue
-      push += escape * overshoot
       strain += escape.length_squared()
+      if strain > 0.95 * last_strain { return none }
+
+      push = escape * overshoot
+      center = allowed.nearest(
+        chip.center.x + rounded(push.x),
+        chip.center.y + rounded(push.y),
+        chip.center.z + rounded(push.z),
+      )
+
+      chip = Chip(loose.kind, loose.stone, center)
     }
 
-    if strain == 0.0 { return center }
-    if strain > 0.95 * last_strain { return none }
+    if strain == 0.0 { return chip.center }
     last_strain = strain
-    center = allowed.nearest(
-      center.x + rounded(push.x),
-      center.y + rounded(push.y),
-      center.z + rounded(push.z),
-    )
   }
 
   none
