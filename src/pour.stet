@@ -155,6 +155,8 @@ fn nudge(
   first: Size,
   edit drops_left: Int,
 ) -> Point? {
+  claim if allowed.contains(start) and result is some(center) { allowed.contains(center) }
+
   var chip = Chip(loose.kind, loose.stone, start), last_strain = F64.infinity()
   for _ in 0..most_nudges {
     // The order of the pushes decides where the chip ends up. It follows the slab's cells, whose
