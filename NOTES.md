@@ -39,7 +39,8 @@ None.
   surface. It starts as a box of just its shape's usual proportions, and never ends up under two thirds
   of the usual thickness, however thin the slab.
 - A chip that would stand taller than the slab is broken again at the same width, and laid flat if
-  need be. So where the chips barely fit, they're somewhat thinner than usual, and more numerous.
+  need be. So where the chips barely fit, they're somewhat thinner than usual, and more numerous. A
+  mixed chip that breaks unusually thin may go into a slab that's too thin for the rest of its kind.
 - Each kind gets its share of the volume to the nearest chip, even where that leaves it well short.
   It gets none only if the share is too small for its smallest size. The report then says so, unless
   it's a mixed kind and `fill` is 0.
@@ -48,7 +49,8 @@ None.
   the same order, under its line on unplaced chips, and then those on chips that are ground away. None is
   cut off or printed over anything: one that's too long goes on to further lines.
 - A kind has at most 400 different stones, so a sprinkle of more chips than that repeats their outlines.
-- A sprinkled chip whose lowest point is just at the recommended depth is ground away.
+- A sprinkled chip whose lowest point is just at the recommended depth is ground away, though that tile
+  may show it.
 - `fill` leaves out all the volume that the rates ask for, even if some of those chips are unplaced.
 - Kinds that have the same color name are one color in the counts and the look.
 - A look may leave colors out, and they then don't count. Its shares can't add up to over 100%.

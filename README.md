@@ -24,6 +24,8 @@ A run deletes nothing. If the folder has tiles that it didn't write, it names th
 
 With `--best-only`, that includes an earlier run's tiles of the recipe's other depths.
 
+Runs that fail, are interrupted or overlap may leave pictures of two slabs in the folder, with no warning.
+
 It exits with 1 for a mistake in the recipe, 2 for a wrong option or a recipe that can't be read, and
 3 if something couldn't be written. That includes a picture whose name is taken by a symbolic link, even
 one that leads nowhere. The folder itself may be a link.
@@ -82,6 +84,10 @@ lower `fill` is quicker: the finer of those takes about 40 seconds with `fill 40
 The usual depths stop at 6 mm, since floors are seldom ground deeper. Large chips show less than their
 share at those depths: 30 mm chunks show only about half of theirs at 6 mm.
 
+Thickness changes the shares considerably, so give your floor's own. With `fill 35`, 3-6 mm chunks show 37%
+at 2 mm in a 12 mm slab, and 25% in a 60 mm one. The usual thickness goes by the largest size in the recipe,
+even if that kind gets no chips.
+
 The sheet has no size limit. It takes about 100 bytes for each chip that shows at each depth, which is
 about 1 MB for the examples. With nearly 5,000,000 chips, the most that a slab may have, and six
 depths, it's 500 MB, and the run takes 1.8 GB of memory. More depths make it larger still.
@@ -92,8 +98,8 @@ Large chips stay buried in the mix, so installers sprinkle their best stone on t
 
     sprinkle rosso 16-25 chunk 10
 
-In the 19 mm floor of examples/sprinkled.txt, that line places all its chips, and they show 38% at
-2 mm. Other seeds give about 30% to 40%.
+In the 19 mm floor of examples/sprinkled.txt, that line places all its chips, and they show 30% at
+2 mm. Other seeds give about 28% to 33%.
 
 Sprinkled chips go in first, largest first, at random over the whole slab. Each lies flat, with a broad
 face level with the surface, and the mix fills in around and under them. One that finds no room at the
@@ -101,13 +107,28 @@ surface, or is too thick for the slab, is unplaced. The report counts them in a 
 Changing only `fill` or the mix's parts moves none of them, so you can compare mixes under one sprinkle.
 
 All stone weighs 2.7 kg a liter, so a rate of 2.7 is as much stone as a layer of 1 mm. Rates that together
-would fill the slab are refused. No chip crosses the slab's edge, so large ones are somewhat denser in the
-tile than in a wide floor: over its whole slab, that line averages 31%. A larger `tile` comes nearer.
+would fill the slab are refused.
 
 A sprinkled chip is ground away if no part of it is deeper than the recommended depth. That doesn't change
 the recommendation, but the report ends with a line for each kind that loses any:
 
     Ground away at 4 mm: 12 of 40 sprinkled shell 6-10 mm.
+
+## How near a tile is to a wide floor
+
+The tile is sawn from a slab that's only a little wider, and chips lie differently at that slab's sides.
+So some difference remains. These are measured for the usual tile against `tile 2000`, averaged over seeds.
+
+| Floor | Each share is within about |
+|-|-|
+| Most floors, at the usual depths | 1.5 points, and usually under 1. The tile tends to show more stone |
+| One that's crowded, with many chips unplaced or a sprinkle that covers over 40% | 3 points. If many chips are unplaced, the tile tends to show less stone |
+| Large chips that are ground deeper than 6 mm | 3 points |
+| A heavy sprinkle of chips of 40 mm or more | 5 points, either way |
+
+Smaller tiles have more of a difference. For 16-25 mm chunks, it's about 0.5 of a point with the usual tile,
+1 with `tile 100`, 2 with `tile 50` and 5 with `tile 20`. One seed's tile also differs from the average, by a
+few points for those chips, and by more for larger ones. A larger `tile` comes nearer in both ways.
 
 ## What's proved, and what's tested
 
@@ -135,7 +156,8 @@ are worked out. What the report and the warnings say, and all that the sheet sho
 
 Reading the recipe is only tested, apart from two things that are proved of one that's accepted: its
 depths are in order and inside the slab, and each color that its look asks for has a `chips` or
-`sprinkle` line. Measuring out chips of its sizes, shapes, proportions and rates is only tested.
+`sprinkle` line. Measuring out chips of its sizes, shapes, proportions and rates is only tested. So are
+how near a tile is to a wide floor, how long a pour takes, and that no picture is saved through a link.
 
 It isn't proved that a run finishes. Indexes, overflow and the ranges of lengths are checked at run
 time wherever the compiler can't prove them, and a check that fails stops the program.

@@ -1,5 +1,8 @@
 # Reviews
 
+The two bugs below have been fixed, and the owner has settled all eight questions. README.md and NOTES.md
+say what holds today.
+
 ## 2027-01-07, of 54b8b4a
 
 Two bugs, both of speed. I found no wrong count, wrong recommendation or panic. Times are for the built
