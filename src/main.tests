@@ -28,6 +28,41 @@ fn with_tool(scene: fn()) {
   scenarios.run(main, autostart: false, files: [("floor", small_floor)], scene)
 }
 
+// Runs a recipe that has these lines, and the colors rosso and verde, from the file "mix".
+fn run_mix(lines: Str, command: Str = "mix --out out") -> CommandResult {
+  write_file("mix", "cement #e0e0e0\ncolor rosso #e02020\ncolor verde #20e020\npixels 10\n{lines}")
+  run_command(command)
+}
+
+fn make_link(name: Path, target: Path) {
+  scenarios.main_host().run_function(() => file_details.make_symlink(target, name))
+}
+
+fn names_in(folder: Str) -> List<Text> {
+  scenarios.main_host().run_function(() => io.list_names("./{folder}"))
+}
+
+fn saved(path: Str) -> List<u8> { read_file_bytes(path) else panic("it wasn't saved") }
+
+fn saved_sheet() -> Text {
+  saved("out/sheet.svg").into_text() else panic("it isn't UTF-8")
+}
+
+// Checks that both folders have each of these pictures, with the same bytes.
+fn check_pictures_match(folder: Str, other: Str, names: [Text]) {
+  for name in names { expect saved("{folder}/{name}") == saved("{other}/{name}") }
+}
+
+// Counts a picture's white, rust and coal pixels, as a person would tell them apart.
+fn count_colors(picture: [u8], side: Int = 40) -> List<Int> {
+  var counts: List<Int> = [0, 0, 0]
+  for pixel in read_ppm(picture, side) {
+    counts[if pixel.blue() > 200 { 0 } else if pixel.red() > 120 { 1 } else { 2 }] += 1
+  }
+
+  counts
+}
+
 test "the report has unplaced chips, pixels, shares and a recommended depth" with scenarios {
   report = """
     Slab: 40 x 40 x 7 mm, seed 1
@@ -70,21 +105,11 @@ test "a kind that rounds to no chips is pointed out" with scenarios {
   })
 }
 
-// Counts a picture's white, rust and coal pixels, as a person would tell them apart.
-fn count_colors(picture: [u8], side: Int = 40) -> List<Int> {
-  var counts: List<Int> = [0, 0, 0]
-  for pixel in read_ppm(picture, side) {
-    counts[if pixel.blue() > 200 { 0 } else if pixel.red() > 120 { 1 } else { 2 }] += 1
-  }
-
-  counts
-}
-
 test "the report's counts are those of the saved tiles" with scenarios {
   with_tool(() => {
     rows = rows_of(run_command("floor -o out").stdout)
     for depth in ["0", "1", "3"] {
-      counts = count_colors(read_file_bytes("out/tile-{depth}mm.ppm") else panic("it wasn't saved"))
+      counts = count_colors(saved("out/tile-{depth}mm.ppm"))
       expect counts.sum() == 1600
       expect rows.has("{depth} mm {counts.map(count => count.with_commas()).join(" ")} 1,600")
     }
@@ -95,11 +120,11 @@ test "each panel of the saved sheet looks like the saved tile that its caption n
     with scenarios {
   with_tool(() => {
     expect run_command("floor -o out").exit_code == 0
-    panels = read_panels(read_file("out/sheet.svg") else panic("it wasn't saved"))
+    panels = read_panels(saved_sheet())
     expect panels.size == 3
     for index, depth in ["0", "1", "3"] {
       expect panels[index].caption.any(tag => tag.text == "{depth} mm")
-      picture = read_file_bytes("out/tile-{depth}mm.ppm") else panic("it wasn't saved")
+      picture = saved("out/tile-{depth}mm.ppm")
       expect panels[index].looks_like(picture, 40)
     }
   })
@@ -174,14 +199,14 @@ fn check_outputs_agree(trial: Trial, sprinkle: Str = "") {
     result = run_command("trial -o out")
     expect result.exit_code == 0 and result.stderr == ""
     rows = rows_of(result.stdout)
-    drawing = read_file("out/sheet.svg") else panic("it wasn't saved")
+    drawing = saved_sheet()
     panels = read_panels(drawing)
 
     var best = "", least_miss = Int.max_value()
     depths = Set.of(tenths).keys().sorted().map(tenth => "{F64(tenth) / 10.0}")
     expect panels.size == depths.size
     for index, depth in depths {
-      picture = read_file_bytes("out/tile-{depth}mm.ppm") else panic("it wasn't saved")
+      picture = saved("out/tile-{depth}mm.ppm")
       expect panels[index].caption.any(tag => tag.text == "{depth} mm")
       expect panels[index].looks_like(picture, trial.pixels)
 
@@ -199,7 +224,7 @@ fn check_outputs_agree(trial: Trial, sprinkle: Str = "") {
     // With --best-only, the other tiles are left out, and nothing else changes.
     expect run_command("trial -o best --best-only") == result
     expect names_in("best") == ["sheet.svg", "tile-{best}mm.ppm"]
-    check_pictures_match("best", "out")
+    check_pictures_match("best", "out", names_in("best"))
   })
 }
 
@@ -207,8 +232,7 @@ test "a depth's tile is the same whichever other depths are cut" with scenarios 
   with_tool(() => {
     write_file("other", small_floor.replace("depths 0 1 3", "depths 3 5"))
     expect run_command("floor -o a").exit_code == 0 and run_command("other -o b").exit_code == 0
-    expect read_file_bytes("a/tile-3mm.ppm") is some(tile)
-      and read_file_bytes("b/tile-3mm.ppm") == tile
+    check_pictures_match("a", "b", ["tile-3mm.ppm"])
   })
 }
 
@@ -216,7 +240,7 @@ test "a second run replaces its own pictures, and leaves other files alone" with
   with_tool(() => {
     write_file("other", small_floor.replace("depths 0 1 3", "depths 3 0.05 0.5\nseed 2"))
     expect run_command("floor -o out").exit_code == 0
-    earlier = read_file_bytes("out/tile-1mm.ppm") else panic("it wasn't saved")
+    earlier = saved("out/tile-1mm.ppm")
 
     first_run = run_command("other -o fresh")
     expect first_run.stderr == ""
@@ -225,11 +249,10 @@ test "a second run replaces its own pictures, and leaves other files alone" with
       stderr: "terrazzo: not from this run: tile-0mm.ppm, tile-1mm.ppm\n",
     }
 
-    expect read_file_bytes("out/tile-1mm.ppm") == earlier
-    for name in ["sheet.svg", "tile-0.05mm.ppm", "tile-0.5mm.ppm", "tile-3mm.ppm"] {
-      expect read_file_bytes("fresh/{name}") is some(fresh)
-        and read_file_bytes("out/{name}") == fresh
-    }
+    expect saved("out/tile-1mm.ppm") == earlier
+    check_pictures_match("out", "fresh", [
+      "sheet.svg", "tile-0.05mm.ppm", "tile-0.5mm.ppm", "tile-3mm.ppm",
+    ])
   })
 }
 
@@ -247,7 +270,7 @@ test "a full disk leaves the earlier pictures whole, and prints no report" with 
   with_tool(() => {
     write_file("other", "{small_floor}\nseed 2")
     expect run_command("floor -o out").exit_code == 0
-    earlier = read_file_bytes("out/tile-0mm.ppm") else panic("it wasn't saved")
+    earlier = saved("out/tile-0mm.ppm")
 
     scenarios.main_host().edit_disk(disk => { disk.free_bytes = 100 })
     expect run_command("other -o out") == CommandResult {
@@ -255,7 +278,7 @@ test "a full disk leaves the earlier pictures whole, and prints no report" with 
       stderr: "terrazzo: \"out/tile-0mm.ppm\": the disk is full\n",
     }
 
-    expect read_file_bytes("out/tile-0mm.ppm") == earlier
+    expect saved("out/tile-0mm.ppm") == earlier
   })
 }
 
@@ -271,10 +294,6 @@ test "a picture is never saved over the recipe" with scenarios {
       stderr: "terrazzo: a picture would replace the recipe. Give --out another folder\n",
     }
   })
-}
-
-fn make_link(name: Path, target: Path) {
-  scenarios.main_host().run_function(() => file_details.make_symlink(target, name))
 }
 
 test "a sheet that's a link to a kept one is refused" with scenarios {
@@ -314,14 +333,8 @@ test "pictures are saved in a folder that's a link" with scenarios {
     write_file("v1/sheet.svg", "earlier")
     make_link("out", "v1")
     expect run_command("floor -o out") == run_command("floor -o plain")
-    check_pictures_match("plain", "v1")
+    check_pictures_match("plain", "v1", names_in("plain"))
   })
-}
-
-// Runs a recipe that has these lines, and the colors rosso and verde, from the file "mix".
-fn run_mix(lines: Str, command: Str = "mix --out out") -> CommandResult {
-  write_file("mix", "cement #e0e0e0\ncolor rosso #e02020\ncolor verde #20e020\npixels 10\n{lines}")
-  run_command(command)
 }
 
 test "a look that asks for a color with no chips is refused, and nothing is saved" with scenarios {
@@ -489,7 +502,7 @@ test "the saved sheet tells of each missing kind that the report does" with scen
     expect run_mix("{kinds}\nfill 0.1\nthickness 50\ntile 20\ndepths 3")
       == CommandResult { stdout: report }
 
-    tags = read_tags(read_file("out/sheet.svg") else panic("it wasn't saved"))
+    tags = read_tags(saved_sheet())
     expect tags.filter(tag => tag.name == "text").map(tag => tag.text)[2..6] == [
       "Every chip was placed.",
       "In a slab this small, the share of rosso 40 mm is less than one chip.",
@@ -916,10 +929,6 @@ test "an unplaced kind is named even if another kind has its color" with scenari
   with_tool(() => { expect run_mix(lines) == CommandResult { stdout: report } })
 }
 
-fn names_in(folder: Str) -> List<Text> {
-  scenarios.main_host().run_function(() => io.list_names("./{folder}"))
-}
-
 test "--best-only reports every depth, and saves the sheet and the recommended tile"
     with scenarios {
   text = """
@@ -965,14 +974,6 @@ test "--best-only reports every depth, and saves the sheet and the recommended t
     write_file("mix", text)
     expect run_command("mix --out out --best-only") == CommandResult { stdout: report }
     expect names_in("out") == ["sheet.svg", "tile-1.5mm.ppm"]
-
-    missing = run_command("out/tile-0.25mm.ppm --out other")
-    expect missing.exit_code == 2
-      and missing.stdout == ""
-      and missing.stderr.contains("tile-0.25mm.ppm")
-
-    present = run_command("out/tile-1.5mm.ppm --out other")
-    expect present.exit_code == 1 and present.stdout == "" and present.stderr.contains("P6")
   })
 }
 
@@ -1017,11 +1018,7 @@ test "--best-only saves no deeper tile of a floor that has no chips" with scenar
   with_tool(() => {
     write_file("mix", text)
     expect run_command("mix --out out --best-only") == CommandResult { stdout: report }
-
-    missing = run_command("out/tile-4mm.ppm --out other")
-    expect missing.exit_code == 2
-      and missing.stdout == ""
-      and missing.stderr.contains("tile-4mm.ppm")
+    expect names_in("out") == ["sheet.svg", "tile-1.5mm.ppm"]
   })
 }
 
@@ -1098,16 +1095,8 @@ test "--best-only changes nothing for a recipe of one depth" with scenarios {
     expect run_mix(lines) == CommandResult { stdout: report }
     expect run_mix(lines, "mix --best-only -o best") == CommandResult { stdout: report }
     expect names_in("best") == names_in("out")
-    check_pictures_match("best", "out")
+    check_pictures_match("best", "out", names_in("best"))
   })
-}
-
-// Checks that each file in `folder` is also in `whole`, with the same bytes.
-fn check_pictures_match(folder: Str, whole: Str) {
-  for name in names_in(folder) {
-    expect read_file_bytes("{folder}/{name}") is some(picture)
-      and read_file_bytes("{whole}/{name}") == picture
-  }
 }
 
 test "--best-only names an earlier slab's tiles of its other depths, and leaves them alone"
@@ -1121,11 +1110,8 @@ test "--best-only names an earlier slab's tiles of its other depths, and leaves 
       stderr: "terrazzo: not from this run: tile-0mm.ppm, tile-3mm.ppm\n",
     }
 
-    for name in ["sheet.svg", "tile-0mm.ppm", "tile-1mm.ppm", "tile-3mm.ppm"] {
-      origin = if name is "sheet.svg" | "tile-1mm.ppm" { "fresh" } else { "earlier" }
-      expect read_file_bytes("{origin}/{name}") is some(picture)
-        and read_file_bytes("out/{name}") == picture
-    }
+    check_pictures_match("out", "fresh", ["sheet.svg", "tile-1mm.ppm"])
+    check_pictures_match("out", "earlier", ["tile-0mm.ppm", "tile-3mm.ppm"])
   })
 }
 
@@ -1181,6 +1167,14 @@ test "each failure has its message and exit code" with scenarios {
 
     expect run_command("floor").exit_code == 2
     expect run_command("--help").stdout.contains("usage")
+  })
+}
+
+test "a tile that's given as the recipe is refused" with scenarios {
+  with_tool(() => {
+    write_file("tile-1mm.ppm", "P6\n1 1\n255\n@@@")
+    result = run_command("tile-1mm.ppm -o out")
+    expect result.exit_code == 1 and result.stdout == "" and result.stderr.contains("P6")
   })
 }
 
