@@ -8,30 +8,37 @@ import ./helpers { rows_of }
 import ./pictures { read_panels, read_ppm, read_tags }
 import ./shapes { Shape }
 
+// Returns a whole recipe, which has these lines and the colors rosso and verde.
+fn recipe_text(lines: Str) -> Text {
+  "cement #e0e0e0\ncolor rosso #e02020\ncolor verde #20e020\n{lines}"
+}
+
+// The lines for a test that just needs some floor. Of its depths, 1 mm is recommended.
 const small_floor: Str = """
-  cement white
-  color rust #b5482f
-  color coal #222
-  chips rust 4-6 chunk 3
-  chips coal 2 flake 1
-  chips rust 9 block 3
+  chips rosso 4-6 chunk 3
+  chips verde 2 flake 1
+  chips rosso 9 block 3
   fill 35
   thickness 7
   tile 20
   pixels 40
   depths 0 1 3
   look cement 80
-  look coal 5
+  look verde 5
   """
 
-fn with_tool(scene: fn()) {
-  scenarios.run(main, autostart: false, files: [("floor", small_floor)], scene)
+// Runs `scene` on a machine where the file "floor" is the recipe with these lines.
+fn with_recipe(lines: Str, scene: fn()) {
+  scenarios.run(main, autostart: false, files: [("floor", recipe_text(lines))], scene)
 }
 
-// Runs a recipe that has these lines, and the colors rosso and verde, from the file "mix".
-fn run_mix(lines: Str, command: Str = "mix --out out") -> CommandResult {
-  write_file("mix", "cement #e0e0e0\ncolor rosso #e02020\ncolor verde #20e020\npixels 10\n{lines}")
-  run_command(command)
+fn write_recipe(path: Str, lines: Str) { write_file(path, recipe_text(lines)) }
+
+// Checks that the recipe with these lines gives just this report, and no warning.
+fn check_report(lines: Str, report: Str, option: Str = "") {
+  with_recipe(lines, () => {
+    expect run_command("floor --out out {option}") == CommandResult { stdout: report }
+  })
 }
 
 fn make_link(name: Path, target: Path) {
@@ -53,7 +60,7 @@ fn check_pictures_match(folder: Str, other: Str, names: [Text]) {
   for name in names { expect saved("{folder}/{name}") == saved("{other}/{name}") }
 }
 
-// Counts a picture's white, rust and coal pixels, as a person would tell them apart.
+// Counts a picture's cement, rosso and verde pixels, as a person would tell them apart.
 fn count_colors(picture: [u8], side: Int = 40) -> List<Int> {
   var counts: List<Int> = [0, 0, 0]
   for pixel in read_ppm(picture, side) {
@@ -68,45 +75,42 @@ test "the report has unplaced chips, pixels, shares and a recommended depth" wit
     Slab: 40 x 40 x 7 mm, seed 1
 
     Chips  Size    Shape  Mixed  Placed  Unplaced
-    rust   4-6 mm  chunk     36      36         0
-    coal   2 mm    flake    420     420         0
-    rust   9 mm    block      3       0         3
+    rosso  4-6 mm  chunk     36      36         0
+    verde  2 mm    flake    420     420         0
+    rosso  9 mm    block      3       0         3
 
     3 chips couldn't be placed, which would have filled 13.1% of the slab.
-    No rust 9 mm block could be placed.
+    No rosso 9 mm block could be placed.
 
     Pixels in a tile of 20 x 20 mm
-    Depth  cement  rust  coal  Total
-     0 mm   1,600     0     0  1,600
-     1 mm   1,387   142    71  1,600
-     3 mm     996   527    77  1,600
+    Depth  cement  rosso  verde  Total
+     0 mm   1,600      0      0  1,600
+     1 mm   1,387    142     71  1,600
+     3 mm     996    527     77  1,600
 
     Visible share
-    Depth  cement   rust  coal  Points off
-     0 mm  100.0%   0.0%  0.0%       25.00
-     1 mm   86.7%   8.9%  4.4%        7.25
-     3 mm   62.3%  32.9%  4.8%       17.94
+    Depth  cement  rosso  verde  Points off
+     0 mm  100.0%   0.0%   0.0%       25.00
+     1 mm   86.7%   8.9%   4.4%        7.25
+     3 mm   62.3%  32.9%   4.8%       17.94
 
-    Requested look: cement 80%, coal 5%
+    Requested look: cement 80%, verde 5%
     Recommended depth: 1 mm, in tile-1mm.ppm
 
     """
 
-  with_tool(() => {
-    expect run_command("floor -o out") == CommandResult { stdout: report }
-  })
+  check_report(small_floor, report)
 }
 
 test "a kind that rounds to no chips is pointed out" with scenarios {
-  with_tool(() => {
-    write_file("trace", "{small_floor}\nchips coal 6 block 0.01")
-    expect run_command("trace -o out").stdout
-      .contains("\nIn a slab this small, the share of coal 6 mm is less than one chip.\n")
+  with_recipe("{small_floor}\nchips verde 6 block 0.01", () => {
+    expect run_command("floor -o out").stdout
+      .contains("\nIn a slab this small, the share of verde 6 mm is less than one chip.\n")
   })
 }
 
 test "the report's counts are those of the saved tiles" with scenarios {
-  with_tool(() => {
+  with_recipe(small_floor, () => {
     rows = rows_of(run_command("floor -o out").stdout)
     for depth in ["0", "1", "3"] {
       counts = count_colors(saved("out/tile-{depth}mm.ppm"))
@@ -118,7 +122,7 @@ test "the report's counts are those of the saved tiles" with scenarios {
 
 test "each panel of the saved sheet looks like the saved tile that its caption names"
     with scenarios {
-  with_tool(() => {
+  with_recipe(small_floor, () => {
     expect run_command("floor -o out").exit_code == 0
     panels = read_panels(saved_sheet())
     expect panels.size == 3
@@ -138,8 +142,8 @@ type WholePercent = Int where 0 <= it <= 100
 type Tenth = Int where 0 <= it <= 9
 
 data Trial {
-  rust: (Width, Shape),
-  coal: (Width, Shape),
+  rosso: (Width, Shape),
+  verde: (Width, Shape),
   fill: WholePercent,
   thickness: Length,
   tile: Length,
@@ -155,8 +159,8 @@ test "the report and the sheet follow from the saved tiles" (trial: Trial) with 
 
 test "they do where a chip's edge passes within a unit of a pixel's middle" with scenarios {
   check_outputs_agree(Trial {
-    rust: (8, :chunk),
-    coal: (3, :block),
+    rosso: (8, :chunk),
+    verde: (3, :block),
     fill: 65,
     thickness: 11,
     tile: 8,
@@ -171,18 +175,15 @@ test "they do with sprinkled chips too" (trial: Trial, width: Width, shape: Shap
     with scenarios {
   // That's up to about 40% of the slab, which is often more than its surface can hold.
   rate = F64((tenths + 1) * trial.thickness) / 10.0
-  check_outputs_agree(trial, "sprinkle coal {width} {shape.name} {rate}")
+  check_outputs_agree(trial, "sprinkle verde {width} {shape.name} {rate}")
 }
 
 fn check_outputs_agree(trial: Trial, sprinkle: Str = "") {
   tenths: List<Int> = trial.depths.map(tenth => tenth * trial.thickness)
-  coal_look = (100 - trial.cement_look) / 2
-  text = """
-    cement white
-    color rust #b5482f
-    color coal #222
-    chips coal {trial.coal.0} {trial.coal.1.name} 1
-    chips rust {trial.rust.0}-8 {trial.rust.1.name} 3
+  verde_look = (100 - trial.cement_look) / 2
+  lines = """
+    chips verde {trial.verde.0} {trial.verde.1.name} 1
+    chips rosso {trial.rosso.0}-8 {trial.rosso.1.name} 3
     {sprinkle}
     fill {trial.fill}
     thickness {trial.thickness}
@@ -190,13 +191,12 @@ fn check_outputs_agree(trial: Trial, sprinkle: Str = "") {
     pixels {trial.pixels}
     depths {tenths.map(tenth => "{F64(tenth) / 10.0}").join(" ")}
     look cement {trial.cement_look}
-    look coal {coal_look}
+    look verde {verde_look}
     seed {trial.seed}
     """
 
-  with_tool(() => {
-    write_file("trial", text)
-    result = run_command("trial -o out")
+  with_recipe(lines, () => {
+    result = run_command("floor -o out")
     expect result.exit_code == 0 and result.stderr == ""
     rows = rows_of(result.stdout)
     drawing = saved_sheet()
@@ -213,7 +213,7 @@ fn check_outputs_agree(trial: Trial, sprinkle: Str = "") {
       (counts, total) = (count_colors(picture, trial.pixels), trial.pixels * trial.pixels)
       expect rows.has("{depth} mm {counts[0]} {counts[1]} {counts[2]} {total}")
       miss = (100 * counts[0] - trial.cement_look * total).abs()
-        + (100 * counts[2] - coal_look * total).abs()
+        + (100 * counts[2] - verde_look * total).abs()
       if miss < least_miss { (best, least_miss) = (depth, miss) }
     }
 
@@ -222,23 +222,23 @@ fn check_outputs_agree(trial: Trial, sprinkle: Str = "") {
     expect drawing.contains("the same {trial.tile} × {trial.tile} mm of one slab")
 
     // With --best-only, the other tiles are left out, and nothing else changes.
-    expect run_command("trial -o best --best-only") == result
+    expect run_command("floor -o best --best-only") == result
     expect names_in("best") == ["sheet.svg", "tile-{best}mm.ppm"]
     check_pictures_match("best", "out", names_in("best"))
   })
 }
 
 test "a depth's tile is the same whichever other depths are cut" with scenarios {
-  with_tool(() => {
-    write_file("other", small_floor.replace("depths 0 1 3", "depths 3 5"))
+  with_recipe(small_floor, () => {
+    write_recipe("other", small_floor.replace("depths 0 1 3", "depths 3 5"))
     expect run_command("floor -o a").exit_code == 0 and run_command("other -o b").exit_code == 0
     check_pictures_match("a", "b", ["tile-3mm.ppm"])
   })
 }
 
 test "a second run replaces its own pictures, and leaves other files alone" with scenarios {
-  with_tool(() => {
-    write_file("other", small_floor.replace("depths 0 1 3", "depths 3 0.05 0.5\nseed 2"))
+  with_recipe(small_floor, () => {
+    write_recipe("other", small_floor.replace("depths 0 1 3", "depths 3 0.05 0.5\nseed 2"))
     expect run_command("floor -o out").exit_code == 0
     earlier = saved("out/tile-1mm.ppm")
 
@@ -259,7 +259,7 @@ test "a second run replaces its own pictures, and leaves other files alone" with
 test "no depth is recommended if a picture can't be saved" with scenarios {
   name = each("tile-1mm.ppm", "sheet.svg")
   option = each("", "--best-only")
-  with_tool(() => {
+  with_recipe(small_floor, () => {
     write_file("out/{name}/in_the_way", "")
     expect run_command("floor -o out {option}")
       == CommandResult { exit_code: 3, stderr: "terrazzo: \"out/{name}\": it's a folder\n" }
@@ -267,8 +267,8 @@ test "no depth is recommended if a picture can't be saved" with scenarios {
 }
 
 test "a full disk leaves the earlier pictures whole, and prints no report" with scenarios {
-  with_tool(() => {
-    write_file("other", "{small_floor}\nseed 2")
+  with_recipe(small_floor, () => {
+    write_recipe("other", "{small_floor}\nseed 2")
     expect run_command("floor -o out").exit_code == 0
     earlier = saved("out/tile-0mm.ppm")
 
@@ -285,10 +285,10 @@ test "a full disk leaves the earlier pictures whole, and prints no report" with 
 test "a picture is never saved over the recipe" with scenarios {
   name = each("tile-1mm.ppm", "sheet.svg")
   option = each("", "--best-only")
-  with_tool(() => {
-    write_file("out/{name}", small_floor)
+  with_recipe(small_floor, () => {
+    write_recipe("out/{name}", small_floor)
     result = run_command("./out/{name} -o out {option}")
-    expect read_file("out/{name}") == small_floor
+    expect read_file("out/{name}") == recipe_text(small_floor)
     expect result == CommandResult {
       exit_code: 3,
       stderr: "terrazzo: a picture would replace the recipe. Give --out another folder\n",
@@ -297,7 +297,7 @@ test "a picture is never saved over the recipe" with scenarios {
 }
 
 test "a sheet that's a link to a kept one is refused" with scenarios {
-  with_tool(() => {
+  with_recipe(small_floor, () => {
     write_file("out/v1/sheet.svg", "kept")
     make_link("out/sheet.svg", "v1/sheet.svg")
     result = run_command("floor -o out")
@@ -310,7 +310,7 @@ test "a sheet that's a link to a kept one is refused" with scenarios {
 test "no picture is saved through a link that has its name, wherever it leads" with scenarios {
   option = each("", "--best-only")
   target: Path = each("v1/kept", "nowhere", "v2/nowhere", "v1", "../kept", "latest")
-  with_tool(() => {
+  with_recipe(small_floor, () => {
     write_file("kept", "kept")
     expect run_command("floor -o plain {option}").exit_code == 0
     for index, name in names_in("plain") {
@@ -329,7 +329,7 @@ test "no picture is saved through a link that has its name, wherever it leads" w
 }
 
 test "pictures are saved in a folder that's a link" with scenarios {
-  with_tool(() => {
+  with_recipe(small_floor, () => {
     write_file("v1/sheet.svg", "earlier")
     make_link("out", "v1")
     expect run_command("floor -o out") == run_command("floor -o plain")
@@ -343,10 +343,10 @@ test "a look that asks for a color with no chips is refused, and nothing is save
     ("color nero #202020\nlook cement 60%\nlook verde 0%\nlook nero 0.01%\nlook rosso 30%", "nero"),
   )
 
-  with_tool(() => {
-    expect run_mix("chips rosso 4-8 chunk 1\nfill 30\ntile 20\n{lines}") == CommandResult {
+  with_recipe("chips rosso 4-8 chunk 1\nfill 30\ntile 20\npixels 10\n{lines}", () => {
+    expect run_command("floor --out out") == CommandResult {
       exit_code: 1,
-      stderr: "terrazzo: mix: the look asks for `{name}`, but no `chips` line uses that color\n",
+      stderr: "terrazzo: floor: the look asks for `{name}`, but no `chips` line uses that color\n",
     }
 
     scenarios.main_host().edit_disk(disk => { expect not disk.is_folder("out") })
@@ -377,8 +377,9 @@ test "a look may give 0% to a color with no chips, and more to one that gets non
 
     """
 
-  lines = "look rosso 25%\nlook verde 0%\nchips rosso 10 chunk 1\nfill 0\ntile 20\ndepths 1 3"
-  with_tool(() => { expect run_mix(lines) == CommandResult { stdout: report } })
+  lines =
+    "look rosso 25%\nlook verde 0%\nchips rosso 10 chunk 1\nfill 0\ntile 20\npixels 10\ndepths 1 3"
+  check_report(lines, report)
 }
 
 test "a run names the tiles that an earlier mix left in its folder" with scenarios {
@@ -430,11 +431,11 @@ test "a run names the tiles that an earlier mix left in its folder" with scenari
 
     """
 
-  with_tool(() => {
-    expect run_mix("chips rosso 10 chunk 1\nfill 0\ntile 20\ndepths 10 2 3")
-      == CommandResult { stdout: first_report }
+  with_recipe("chips rosso 10 chunk 1\nfill 0\ntile 20\npixels 10\ndepths 10 2 3", () => {
+    expect run_command("floor --out out") == CommandResult { stdout: first_report }
 
-    expect run_mix("chips verde 10 block 1\nfill 0\ntile 20\ndepths 3 4") == CommandResult {
+    write_recipe("floor", "chips verde 10 block 1\nfill 0\ntile 20\npixels 10\ndepths 3 4")
+    expect run_command("floor --out out") == CommandResult {
       stdout: second_report,
       stderr: "terrazzo: not from this run: tile-2mm.ppm, tile-10mm.ppm\n",
     }
@@ -442,7 +443,7 @@ test "a run names the tiles that an earlier mix left in its folder" with scenari
 }
 
 test "a tile is whatever lies directly in the folder under a tile's name" with scenarios {
-  with_tool(() => {
+  with_recipe(small_floor, () => {
     for name in ["tile-02mm.ppm", "notes.txt", "old/tile-2mm.ppm"] { write_file("out/{name}", "") }
     quiet = run_command("floor -o out")
     expect quiet.exit_code == 0 and quiet.stderr == ""
@@ -454,7 +455,7 @@ test "a tile is whatever lies directly in the folder under a tile's name" with s
 }
 
 test "a run says so if its folder can be written but not listed" with scenarios {
-  with_tool(() => {
+  with_recipe(small_floor, () => {
     usual = run_command("floor -o out")
     scenarios.main_host().run_function(() => file_details.chmod("out", 0o300))
     expect run_command("floor -o out") == CommandResult {
@@ -465,7 +466,7 @@ test "a run says so if its folder can be written but not listed" with scenarios 
 }
 
 test "a run that fails doesn't list other tiles" with scenarios {
-  with_tool(() => {
+  with_recipe(small_floor, () => {
     for name in ["tile-5mm.ppm", "sheet.svg/in_the_way"] { write_file("out/{name}", "") }
     expect run_command("floor -o out")
       == CommandResult { exit_code: 3, stderr: "terrazzo: \"out/sheet.svg\": it's a folder\n" }
@@ -498,9 +499,8 @@ test "the saved sheet tells of each missing kind that the report does" with scen
     """
 
   kinds = "chips rosso 40 chunk 1\nchips verde 30-40 block 1"
-  with_tool(() => {
-    expect run_mix("{kinds}\nfill 0.1\nthickness 50\ntile 20\ndepths 3")
-      == CommandResult { stdout: report }
+  with_recipe("{kinds}\nfill 0.1\nthickness 50\ntile 20\npixels 10\ndepths 3", () => {
+    expect run_command("floor --out out") == CommandResult { stdout: report }
 
     tags = read_tags(saved_sheet())
     expect tags.filter(tag => tag.name == "text").map(tag => tag.text)[2..6] == [
@@ -535,10 +535,8 @@ test "20 mm shards are too thick for an 8 mm slab" with scenarios {
 
     """
 
-  with_tool(() => {
-    expect run_mix("chips rosso 20 shard 1\nfill 20\nthickness 8\ntile 200\ndepths 4")
-      == CommandResult { stdout: report }
-  })
+  lines = "chips rosso 20 shard 1\nfill 20\nthickness 8\ntile 200\npixels 10\ndepths 4"
+  check_report(lines, report)
 }
 
 test "a sprinkled kind that gets no chips is pointed out, even with no fill" with scenarios {
@@ -548,6 +546,7 @@ test "a sprinkled kind that gets no chips is pointed out, even with no fill" wit
     sprinkle verde 40 shard 0.01
     fill 0
     tile 20
+    pixels 10
     depths 1 3
     """
 
@@ -578,27 +577,27 @@ test "a sprinkled kind that gets no chips is pointed out, even with no fill" wit
 
     """
 
-  with_tool(() => { expect run_mix(lines) == CommandResult { stdout: report } })
+  check_report(lines, report)
 }
 
 test "a bad sprinkle is a mistake in the recipe" with scenarios {
   (lines, message) = each(
     (
       "sprinkle verde 5 chunk 13.5\nsprinkle rosso 3 chunk 13.5",
-      "mix: the `sprinkle` rates would fill the whole slab of 10 mm",
+      "floor: the `sprinkle` rates would fill the whole slab of 10 mm",
     ),
     (
       "sprinkle verde 20 block 100.01\nthickness 100",
-      "mix:6: `100.01` has to be from 0.01 to 100 kg per square meter, in hundredths",
+      "floor:5: `100.01` has to be from 0.01 to 100 kg per square meter, in hundredths",
     ),
     (
       "color nero #202020\nsprinkle verde 8 flake 1\nlook verde 10%\nlook nero 5%",
-      "mix: the look asks for `nero`, but no `chips` line uses that color",
+      "floor: the look asks for `nero`, but no `chips` line uses that color",
     ),
   )
 
-  with_tool(() => {
-    expect run_mix("chips rosso 4 chunk 1\n{lines}\ntile 20")
+  with_recipe("chips rosso 4 chunk 1\n{lines}\ntile 20\npixels 10", () => {
+    expect run_command("floor --out out")
       == CommandResult { exit_code: 1, stderr: "terrazzo: {message}\n" }
   })
 }
@@ -610,6 +609,7 @@ test "a sprinkled chip that's too thick is unplaced, and the aim is the most sto
     fill 0
     thickness 5
     tile 1156
+    pixels 10
     depths 2
     """
 
@@ -638,7 +638,7 @@ test "a sprinkled chip that's too thick is unplaced, and the aim is the most sto
 
     """
 
-  with_tool(() => { expect run_mix(lines) == CommandResult { stdout: report } })
+  check_report(lines, report)
 }
 
 test "the report ends with the sprinkled chips that are ground away" with scenarios {
@@ -648,6 +648,7 @@ test "the report ends with the sprinkled chips that are ground away" with scenar
     fill 0
     thickness 200
     tile 56
+    pixels 10
     depths 35 100
     """
 
@@ -678,7 +679,7 @@ test "the report ends with the sprinkled chips that are ground away" with scenar
 
     """
 
-  with_tool(() => { expect run_mix(lines) == CommandResult { stdout: report } })
+  check_report(lines, report)
 }
 
 test "each sprinkle line is a kind of its own" with scenarios {
@@ -690,6 +691,7 @@ test "each sprinkle line is a kind of its own" with scenarios {
     fill 0.01
     thickness 60
     tile 56
+    pixels 10
     depths 40
     look cement 90%
     """
@@ -724,7 +726,7 @@ test "each sprinkle line is a kind of its own" with scenarios {
 
     """
 
-  with_tool(() => { expect run_mix(lines) == CommandResult { stdout: report } })
+  check_report(lines, report)
 }
 
 test "a kind that places none of its chips is named" with scenarios {
@@ -732,6 +734,7 @@ test "a kind that places none of its chips is named" with scenarios {
     chips verde 25 block 1
     fill 8
     thickness 12
+    pixels 10
     depths 3
     """
 
@@ -757,7 +760,7 @@ test "a kind that places none of its chips is named" with scenarios {
 
     """
 
-  with_tool(() => { expect run_mix(lines) == CommandResult { stdout: report } })
+  check_report(lines, report)
 }
 
 test "unplaced kinds follow those that get no chips, with the mixed ones first" with scenarios {
@@ -769,6 +772,7 @@ test "unplaced kinds follow those that get no chips, with the mixed ones first" 
     chips rosso 20 pebble 100
     fill 20
     thickness 4
+    pixels 10
     depths 2
     look cement 70%
     """
@@ -805,7 +809,7 @@ test "unplaced kinds follow those that get no chips, with the mixed ones first" 
 
     """
 
-  with_tool(() => { expect run_mix(lines) == CommandResult { stdout: report } })
+  check_report(lines, report)
 }
 
 test "each unplaced line has its own sentence, even if it's given twice" with scenarios {
@@ -816,6 +820,7 @@ test "each unplaced line has its own sentence, even if it's given twice" with sc
     fill 30
     thickness 5
     tile 100
+    pixels 10
     depths 1 2
     """
 
@@ -847,9 +852,7 @@ test "each unplaced line has its own sentence, even if it's given twice" with sc
 
     """
 
-  with_tool(() => {
-    expect run_mix(lines, "mix --out out --best-only") == CommandResult { stdout: report }
-  })
+  check_report(lines, report, "--best-only")
 }
 
 test "a kind that places some of its chips isn't said to place none" with scenarios {
@@ -859,6 +862,7 @@ test "a kind that places some of its chips isn't said to place none" with scenar
     fill 0
     thickness 18
     tile 512
+    pixels 10
     depths 17.99
     """
 
@@ -887,7 +891,7 @@ test "a kind that places some of its chips isn't said to place none" with scenar
 
     """
 
-  with_tool(() => { expect run_mix(lines) == CommandResult { stdout: report } })
+  check_report(lines, report)
 }
 
 test "an unplaced kind is named even if another kind has its color" with scenarios {
@@ -897,6 +901,7 @@ test "an unplaced kind is named even if another kind has its color" with scenari
     fill 25
     thickness 20
     tile 90
+    pixels 10
     depths 19
     """
 
@@ -926,15 +931,12 @@ test "an unplaced kind is named even if another kind has its color" with scenari
 
     """
 
-  with_tool(() => { expect run_mix(lines) == CommandResult { stdout: report } })
+  check_report(lines, report)
 }
 
 test "--best-only reports every depth, and saves the sheet and the recommended tile"
     with scenarios {
-  text = """
-    cement #404040
-    color rosso #602828
-    color verde #286028
+  lines = """
     chips rosso 4-6 chunk 2
     chips verde 2-3 pebble 1
     fill 25
@@ -970,18 +972,14 @@ test "--best-only reports every depth, and saves the sheet and the recommended t
 
     """
 
-  with_tool(() => {
-    write_file("mix", text)
-    expect run_command("mix --out out --best-only") == CommandResult { stdout: report }
+  with_recipe(lines, () => {
+    expect run_command("floor --out out --best-only") == CommandResult { stdout: report }
     expect names_in("out") == ["sheet.svg", "tile-1.5mm.ppm"]
   })
 }
 
 test "--best-only saves no deeper tile of a floor that has no chips" with scenarios {
-  text = """
-    cement #404040
-    color rosso #602828
-    color verde #286028
+  lines = """
     chips rosso 4-6 chunk 2
     chips verde 2-3 pebble 1
     fill 0
@@ -1015,15 +1013,15 @@ test "--best-only saves no deeper tile of a floor that has no chips" with scenar
 
     """
 
-  with_tool(() => {
-    write_file("mix", text)
-    expect run_command("mix --out out --best-only") == CommandResult { stdout: report }
+  with_recipe(lines, () => {
+    expect run_command("floor --out out --best-only") == CommandResult { stdout: report }
     expect names_in("out") == ["sheet.svg", "tile-1.5mm.ppm"]
   })
 }
 
 test "--best-only saves the shallowest of tied depths, wherever the option stands" with scenarios {
-  command = each("--best-only mix --out out", "mix --best-only -o out", "mix -o out --best-only")
+  command =
+    each("--best-only floor --out out", "floor --best-only -o out", "floor -o out --best-only")
   report = """
     Slab: 32 x 32 x 10 mm, seed 1
 
@@ -1049,9 +1047,9 @@ test "--best-only saves the shallowest of tied depths, wherever the option stand
 
     """
 
-  lines = "chips rosso 4 chunk 1\nfill 0\ntile 20\ndepths 3 1 2\nlook cement 90%"
-  with_tool(() => {
-    expect run_mix(lines, command) == CommandResult { stdout: report }
+  lines = "chips rosso 4 chunk 1\nfill 0\ntile 20\npixels 10\ndepths 3 1 2\nlook cement 90%"
+  with_recipe(lines, () => {
+    expect run_command(command) == CommandResult { stdout: report }
     expect names_in("out") == ["sheet.svg", "tile-1mm.ppm"]
   })
 }
@@ -1063,6 +1061,7 @@ test "--best-only changes nothing for a recipe of one depth" with scenarios {
     fill 0
     thickness 200
     tile 56
+    pixels 10
     depths 35
     """
 
@@ -1091,9 +1090,9 @@ test "--best-only changes nothing for a recipe of one depth" with scenarios {
 
     """
 
-  with_tool(() => {
-    expect run_mix(lines) == CommandResult { stdout: report }
-    expect run_mix(lines, "mix --best-only -o best") == CommandResult { stdout: report }
+  with_recipe(lines, () => {
+    expect run_command("floor --out out") == CommandResult { stdout: report }
+    expect run_command("floor --best-only -o best") == CommandResult { stdout: report }
     expect names_in("best") == names_in("out")
     check_pictures_match("best", "out", names_in("best"))
   })
@@ -1101,8 +1100,8 @@ test "--best-only changes nothing for a recipe of one depth" with scenarios {
 
 test "--best-only names an earlier slab's tiles of its other depths, and leaves them alone"
     with scenarios {
-  with_tool(() => {
-    write_file("other", "{small_floor}\nseed 2")
+  with_recipe(small_floor, () => {
+    write_recipe("other", "{small_floor}\nseed 2")
     for folder in ["out", "earlier"] { expect run_command("other -o {folder}").exit_code == 0 }
 
     expect run_command("floor -o out --best-only") == CommandResult {
@@ -1116,21 +1115,22 @@ test "--best-only names an earlier slab's tiles of its other depths, and leaves 
 }
 
 test "--best-only isn't stopped by a recipe or a folder with another depth's name" with scenarios {
-  with_tool(() => {
-    write_file("out/tile-0mm.ppm", small_floor)
+  with_recipe(small_floor, () => {
+    write_recipe("out/tile-0mm.ppm", small_floor)
     write_file("out/tile-3mm.ppm/in_the_way", "")
     expect run_command("out/tile-0mm.ppm -o out --best-only") == CommandResult {
       stdout: run_command("floor -o fresh").stdout,
       stderr: "terrazzo: not from this run: tile-0mm.ppm, tile-3mm.ppm\n",
     }
 
-    expect read_file("out/tile-0mm.ppm") == small_floor
+    expect read_file("out/tile-0mm.ppm") == recipe_text(small_floor)
   })
 }
 
 test "failures keep their exit codes with --best-only" with scenarios {
-  with_tool(() => {
-    mistaken = run_mix("chips nero 4 chunk 1", "mix --out out --best-only")
+  with_recipe(small_floor, () => {
+    write_recipe("bad", "chips nero 4 chunk 1")
+    mistaken = run_command("bad --out out --best-only")
     expect mistaken.exit_code == 1 and mistaken.stdout == "" and mistaken.stderr.contains("nero")
     expect run_command("x -o out --best-only").exit_code == 2
     expect run_command("floor -o floor/out --best-only").exit_code == 3
@@ -1138,7 +1138,7 @@ test "failures keep their exit codes with --best-only" with scenarios {
 }
 
 test "--best-only is in the help, and takes no value" with scenarios {
-  with_tool(() => {
+  with_recipe(small_floor, () => {
     expect run_command("--help").stdout.contains("--best-only")
     expect run_command("floor -o out --best-only=true").exit_code == 2
     expect run_command("floor -o out --best-only true").exit_code == 2
@@ -1146,7 +1146,7 @@ test "--best-only is in the help, and takes no value" with scenarios {
 }
 
 test "each failure has its message and exit code" with scenarios {
-  with_tool(() => {
+  with_recipe(small_floor, () => {
     expect run_command("x -o out")
       == CommandResult { exit_code: 2, stderr: "terrazzo: \"x\": no such file or folder\n" }
 
@@ -1171,7 +1171,7 @@ test "each failure has its message and exit code" with scenarios {
 }
 
 test "a tile that's given as the recipe is refused" with scenarios {
-  with_tool(() => {
+  with_recipe(small_floor, () => {
     write_file("tile-1mm.ppm", "P6\n1 1\n255\n@@@")
     result = run_command("tile-1mm.ppm -o out")
     expect result.exit_code == 1 and result.stdout == "" and result.stderr.contains("P6")
@@ -1179,7 +1179,7 @@ test "a tile that's given as the recipe is refused" with scenarios {
 }
 
 test "a reader that goes away ends the tool with 141" with scenarios {
-  with_tool(() => {
+  with_recipe(small_floor, () => {
     process = start_command("floor -o out")
     process.close_output()
     expect process.wait_for_exit(1m) == 141
