@@ -60,16 +60,6 @@ fn check_pictures_match(folder: Str, other: Str, names: [Text]) {
   for name in names { expect saved("{folder}/{name}") == saved("{other}/{name}") }
 }
 
-// Counts a picture's cement, rosso and verde pixels, as a person would tell them apart.
-fn count_colors(picture: [u8], side: Int = 40) -> List<Int> {
-  var counts: List<Int> = [0, 0, 0]
-  for pixel in read_ppm(picture, side) {
-    counts[if pixel.blue() > 200 { 0 } else if pixel.red() > 120 { 1 } else { 2 }] += 1
-  }
-
-  counts
-}
-
 test "the report has unplaced chips, pixels, shares and a recommended depth" with scenarios {
   report = """
     Slab: 40 x 40 x 7 mm, seed 1
@@ -111,12 +101,7 @@ test "a kind that rounds to no chips is pointed out" with scenarios {
 
 test "the report's counts are those of the saved tiles" with scenarios {
   with_recipe(small_floor, () => {
-    rows = rows_of(run_command("floor -o out").stdout)
-    for depth in ["0", "1", "3"] {
-      counts = count_colors(saved("out/tile-{depth}mm.ppm"))
-      expect counts.sum() == 1600
-      expect rows.has("{depth} mm {counts.map(count => count.with_commas()).join(" ")} 1,600")
-    }
+    check_counts(run_command("floor -o out").stdout, ["0", "1", "3"], side: 40)
   })
 }
 
@@ -124,13 +109,7 @@ test "each panel of the saved sheet looks like the saved tile that its caption n
     with scenarios {
   with_recipe(small_floor, () => {
     expect run_command("floor -o out").exit_code == 0
-    panels = read_panels(saved_sheet())
-    expect panels.size == 3
-    for index, depth in ["0", "1", "3"] {
-      expect panels[index].caption.any(tag => tag.text == "{depth} mm")
-      picture = saved("out/tile-{depth}mm.ppm")
-      expect panels[index].looks_like(picture, 40)
-    }
+    check_panels(["0", "1", "3"], side: 40)
   })
 }
 
@@ -151,6 +130,28 @@ data Trial {
   depths: [Tenth; 3],  // In tenths of the thickness, in any order, and maybe repeated.
   cement_look: WholePercent,
   seed: Int,
+}
+
+// The thickness is in millimeters, so these are in tenths of one.
+fn Trial.depths_in_tenths(self) -> List<Int> { @depths.map(tenth => tenth * @thickness) }
+fn Trial.verde_look(self) -> Int { (100 - @cement_look) / 2 }
+
+fn from_tenths(tenths: Int) -> Text { "{F64(tenths) / 10.0}" }
+
+fn Trial.lines(self, sprinkle: Str) -> Text {
+  """
+    chips verde {@verde.0} {@verde.1.name} 1
+    chips rosso {@rosso.0}-8 {@rosso.1.name} 3
+    {sprinkle}
+    fill {@fill}
+    thickness {@thickness}
+    tile {@tile}
+    pixels {@pixels}
+    depths {@depths_in_tenths().map(tenths => from_tenths(tenths)).join(" ")}
+    look cement {@cement_look}
+    look verde {@verde_look()}
+    seed {@seed}
+    """
 }
 
 test "the report and the sheet follow from the saved tiles" (trial: Trial) with scenarios {
@@ -174,59 +175,77 @@ test "they do where a chip's edge passes within a unit of a pixel's middle" with
 test "they do with sprinkled chips too" (trial: Trial, width: Width, shape: Shape, tenths: Tenth)
     with scenarios {
   // That's up to about 40% of the slab, which is often more than its surface can hold.
-  rate = F64((tenths + 1) * trial.thickness) / 10.0
+  rate = from_tenths((tenths + 1) * trial.thickness)
   check_outputs_agree(trial, "sprinkle verde {width} {shape.name} {rate}")
 }
 
 fn check_outputs_agree(trial: Trial, sprinkle: Str = "") {
-  tenths: List<Int> = trial.depths.map(tenth => tenth * trial.thickness)
-  verde_look = (100 - trial.cement_look) / 2
-  lines = """
-    chips verde {trial.verde.0} {trial.verde.1.name} 1
-    chips rosso {trial.rosso.0}-8 {trial.rosso.1.name} 3
-    {sprinkle}
-    fill {trial.fill}
-    thickness {trial.thickness}
-    tile {trial.tile}
-    pixels {trial.pixels}
-    depths {tenths.map(tenth => "{F64(tenth) / 10.0}").join(" ")}
-    look cement {trial.cement_look}
-    look verde {verde_look}
-    seed {trial.seed}
-    """
-
-  with_recipe(lines, () => {
+  depths = Set.of(trial.depths_in_tenths()).keys().sorted().map(tenths => from_tenths(tenths))
+  with_recipe(trial.lines(sprinkle), () => {
     result = run_command("floor -o out")
     expect result.exit_code == 0 and result.stderr == ""
-    rows = rows_of(result.stdout)
-    drawing = saved_sheet()
-    panels = read_panels(drawing)
+    check_counts(result.stdout, depths, trial.pixels)
+    check_panels(depths, trial.pixels)
+    expect saved_sheet().contains("the same {trial.tile} × {trial.tile} mm of one slab")
 
-    var best = "", least_miss = Int.max_value()
-    depths = Set.of(tenths).keys().sorted().map(tenth => "{F64(tenth) / 10.0}")
-    expect panels.size == depths.size
-    for index, depth in depths {
-      picture = saved("out/tile-{depth}mm.ppm")
-      expect panels[index].caption.any(tag => tag.text == "{depth} mm")
-      expect panels[index].looks_like(picture, trial.pixels)
-
-      (counts, total) = (count_colors(picture, trial.pixels), trial.pixels * trial.pixels)
-      expect rows.has("{depth} mm {counts[0]} {counts[1]} {counts[2]} {total}")
-      miss = (100 * counts[0] - trial.cement_look * total).abs()
-        + (100 * counts[2] - verde_look * total).abs()
-      if miss < least_miss { (best, least_miss) = (depth, miss) }
-    }
-
-    expect rows.has("Recommended depth: {best} mm, in tile-{best}mm.ppm")
-    expect drawing.contains("Grind this mix to {best} mm")
-    expect drawing.contains("the same {trial.tile} × {trial.tile} mm of one slab")
-
-    // With --best-only, the other tiles are left out, and nothing else changes.
-    expect run_command("floor -o best --best-only") == result
-    expect names_in("best") == ["sheet.svg", "tile-{best}mm.ppm"]
-    check_pictures_match("best", "out", names_in("best"))
+    best = nearest_depth(trial, depths)
+    expect rows_of(result.stdout).has("Recommended depth: {best} mm, in tile-{best}mm.ppm")
+    expect saved_sheet().contains("Grind this mix to {best} mm")
+    check_best_only(result, best)
   })
 }
+
+// Checks that the report has the counts of each depth's saved tile, which has `side` pixels a side.
+fn check_counts(report: Str, depths: [Text], side: Int) {
+  for depth in depths {
+    counts = count_colors(depth, side)
+    expect counts.sum() == side * side
+    numbers = (counts + [side * side]).map(count => count.with_commas())
+    expect rows_of(report).has("{depth} mm {numbers.join(" ")}")
+  }
+}
+
+// Checks that the sheet has a panel for each depth, in order, that looks like its saved tile.
+fn check_panels(depths: [Text], side: Int) {
+  panels = read_panels(saved_sheet())
+  expect panels.size == depths.size
+  for index, depth in depths {
+    expect panels[index].caption.any(tag => tag.text == "{depth} mm")
+    expect panels[index].looks_like(saved_tile(depth), side)
+  }
+}
+
+// Checks that --best-only leaves out the other tiles, and changes nothing else.
+fn check_best_only(usual: CommandResult, best: Str) {
+  expect run_command("floor -o best --best-only") == usual
+  expect names_in("best") == ["sheet.svg", "tile-{best}mm.ppm"]
+  check_pictures_match("best", "out", names_in("best"))
+}
+
+// Works out the recommendation from the saved tiles, with none of the program's code.
+fn nearest_depth(trial: Trial, depths: [Text]) -> Text {
+  var best = "", least_miss = Int.max_value()
+  for depth in depths {
+    (counts, total) = (count_colors(depth, trial.pixels), trial.pixels * trial.pixels)
+    miss = (100 * counts[0] - trial.cement_look * total).abs()
+      + (100 * counts[2] - trial.verde_look() * total).abs()
+    if miss < least_miss { (best, least_miss) = (depth, miss) }
+  }
+
+  best
+}
+
+// Counts a saved tile's cement, rosso and verde pixels, as a person would tell them apart.
+fn count_colors(depth: Str, side: Int) -> List<Int> {
+  var counts: List<Int> = [0, 0, 0]
+  for pixel in read_ppm(saved_tile(depth), side) {
+    counts[if pixel.blue() > 200 { 0 } else if pixel.red() > 120 { 1 } else { 2 }] += 1
+  }
+
+  counts
+}
+
+fn saved_tile(depth: Str) -> List<u8> { saved("out/tile-{depth}mm.ppm") }
 
 test "a depth's tile is the same whichever other depths are cut" with scenarios {
   with_recipe(small_floor, () => {
