@@ -37,6 +37,29 @@ test "failures keep their exit codes with --best-only" with scenarios {
   })
 }
 
+test "a depth through the slab, a look of over 100% and too many chips are refused" with scenarios {
+  (lines, message) = each(
+    (
+      "chips rosso 4-6 chunk 1\ndepths 3 12",
+      "floor: grinding 12 mm would go through a slab of 12 mm",
+    ),
+    (
+      "chips rosso 4-6 chunk 1\nlook cement 50%\nlook rosso 50.01%",
+      "floor: the look's shares add up to more than 100%",
+    ),
+    (
+      "chips rosso 0.5 chunk 1\ntile 2000",
+      "the slab would need over 5,000,000 chips. Use a smaller tile or a thinner slab",
+    ),
+  )
+
+  with_recipe(lines, () => {
+    expect run_command("floor --out out")
+      == CommandResult { exit_code: 1, stderr: "terrazzo: {message}\n" }
+    scenarios.main_host().edit_disk(disk => { expect not disk.is_folder("out") })
+  })
+}
+
 test "a look that asks for a color with no chips is refused, and nothing is saved" with scenarios {
   (lines, name) = each(
     ("look verde 20%", "verde"),
@@ -80,6 +103,13 @@ test "a tile that's given as the recipe is refused" with scenarios {
     write_file("tile-1mm.ppm", "P6\n1 1\n255\n@@@")
     result = run_command("tile-1mm.ppm -o out")
     expect result.exit_code == 1 and result.stdout == "" and result.stderr.contains("P6")
+  })
+}
+
+test "a folder that can't be made is a failure, even for a floor with no chips" with scenarios {
+  with_recipe("chips rosso 4 chunk 1\nfill 0\ntile 20\npixels 10", () => {
+    expect run_command("floor --out floor/out")
+      == CommandResult { exit_code: 3, stderr: "terrazzo: \"floor/out\": it isn't a folder\n" }
   })
 }
 

@@ -1,6 +1,6 @@
 // What a run's report says. Kinds that have no chip in the slab are in missing_kinds.tests.
-import server/scenarios
-import ../main { check_report, small_floor }
+import server/scenarios { CommandResult, run_command, write_file }
+import ../main { check_report, small_floor, with_recipe }
 
 test "the report has unplaced chips, pixels, shares and a recommended depth" with scenarios {
   report = """
@@ -32,6 +32,86 @@ test "the report has unplaced chips, pixels, shares and a recommended depth" wit
     """
 
   check_report(small_floor, report)
+}
+
+test "a thin slab's report has just the usual depths that are inside it" with scenarios {
+  lines = """
+    chips rosso 2 flake 1
+    fill 0
+    thickness 3
+    """
+
+  report = """
+    Slab: 206 x 206 x 3 mm, seed 1
+
+    Chips  Size  Shape  Mixed  Placed  Unplaced
+    rosso  2 mm  flake      0       0         0
+
+    Every chip was placed.
+
+    Pixels in a tile of 200 x 200 mm
+     Depth     cement  rosso  verde      Total
+    0.5 mm  1,000,000      0      0  1,000,000
+      1 mm  1,000,000      0      0  1,000,000
+      2 mm  1,000,000      0      0  1,000,000
+
+    Visible share
+     Depth  cement  rosso  verde  Points off
+    0.5 mm  100.0%   0.0%   0.0%        0.00
+      1 mm  100.0%   0.0%   0.0%        0.00
+      2 mm  100.0%   0.0%   0.0%        0.00
+
+    No look was requested, so aiming for the mix itself: cement 100%, rosso 0%, verde 0%
+    Recommended depth: 0.5 mm, in tile-0.5mm.ppm
+
+    """
+
+  check_report(lines, report)
+}
+
+test "comments, units, CR LF and repeated depths leave no trace in the report" with scenarios {
+  text = """
+    #A lobby
+    cement ivory # warm
+
+    color nero #222
+    chips nero 6-9.5mm chunk 0.5
+    fill 0%
+    tile 20.5mm
+    pixels 10
+    depths 2.50 0 2.5mm
+    look cement 87.25
+    seed -7
+
+    """
+
+  report = """
+    Slab: 46.5 x 46.5 x 19 mm, seed -7
+
+    Chips  Size      Shape  Mixed  Placed  Unplaced
+    nero   6-9.5 mm  chunk      0       0         0
+
+    Every chip was placed.
+
+    Pixels in a tile of 20.5 x 20.5 mm
+     Depth  cement  nero  Total
+      0 mm     100     0    100
+    2.5 mm     100     0    100
+
+    Visible share
+     Depth  cement  nero  Points off
+      0 mm  100.0%  0.0%       12.75
+    2.5 mm  100.0%  0.0%       12.75
+
+    Requested look: cement 87.25%
+    Recommended depth: 0 mm, in tile-0mm.ppm
+
+    """
+
+  with_recipe("", () => {
+    write_file("lobby", text.replace("\n", "\r\n"))
+    expect run_command("lobby --out out") == CommandResult { stdout: report }
+  })
 }
 
 test "a look may give 0% to a color with no chips, and more to one that gets none" with scenarios {
