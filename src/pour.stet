@@ -3,18 +3,10 @@
 // that the small ones fill the gaps.
 import random { Rng }
 import ./chip { Chip }
-import ./geometry { Bounds, Point, origin, rounded, units_per_mm }
+import ./effort { Effort }
+import ./geometry { Bounds, Point, origin, rounded }
 import ./mix { LooseChip }
 import ./slab { Slab }
-
-// A chip is dropped this many times before it's given up. Each chip that's given up halves the
-// tries for the next, until one fits again, so that an overfull mix doesn't take all day.
-const most_drops = 800
-const fewest_drops = 25
-
-// A chip that fits brings the tries back to this many for each millimeter of its size. Fine chips
-// get fewer, since there are so many of them, and each fills so little.
-const drops_per_mm = 130
 
 const most_nudges = 24
 
@@ -50,26 +42,26 @@ pub fn pour(chips: [LooseChip], far_corner: Point, seed: Int) -> Pour {
   }
 
   var slab = Slab(far_corner, cell_size(far_corner, chips.size)), unplaced = List<LooseChip>()
-  var rng = random.stream(seed, 0), drops = most_drops, first_mixed: Size = 0
+  var rng = random.stream(seed, 0), effort = Effort.full(), first_mixed: Size = 0
   var ring = rng.float()
   for index, loose in chips {
     // A crowded surface says nothing about the room under it.
     if index > 0 and chips[index - 1].is_sprinkled and not loose.is_sprinkled {
-      drops = most_drops
+      effort = Effort.full()
       first_mixed = slab.chips.size
     }
 
     ring += ring_step
     if ring >= 1.0 { ring -= 1.0 }
-    if find_room(slab, loose, ring, first_mixed, drops, edit rng) is some(center) {
+    if find_room(slab, loose, ring, first_mixed, edit effort, edit rng) is some(center) {
       if slab.place(Chip(loose.kind, loose.stone, center)) {
-        drops = drops_after_fit(loose, drops)
+        effort = effort.after_fit(loose.volume)
         continue
       }
     }
 
     unplaced.push(loose)
-    drops = max(drops / 2, fewest_drops)
+    effort = effort.after_giving_up()
   }
 
   Pour { slab, unplaced }
@@ -77,12 +69,6 @@ pub fn pour(chips: [LooseChip], far_corner: Point, seed: Int) -> Pour {
 
 pub fn Pour.placed_of(self, kind: Size) -> Size { @slab.chips.count(chip => chip.kind == kind) }
 pub fn Pour.unplaced_of(self, kind: Size) -> Size { @unplaced.count(chip => chip.kind == kind) }
-
-// Each fit adds at least one, so the tries are all won back if chips keep fitting.
-fn drops_after_fit(loose: LooseChip, drops: Int) -> Int {
-  size = max(rounded(loose.volume.cbrt()), units_per_mm)
-  min(max(drops + 1, drops_per_mm * size / units_per_mm), most_drops)
-}
 
 // This gives the slab about one cell for every four chips.
 fn cell_size(far_corner: Point, chip_count: Size) -> Int {
@@ -96,7 +82,7 @@ fn find_room(
   loose: LooseChip,
   ring: F64,
   first_mixed: Size,
-  drops: Int,
+  edit effort: Effort,
   edit rng: Rng,
 ) -> Point? {
   claim if loose.is_sprinkled and result is some(center) {
@@ -108,17 +94,17 @@ fn find_room(
   Bounds { low, high } = loose.stone.bounds
   half_width = (high.x - low.x + high.y - low.y) / 4
 
-  var drops_left = drops
-  while drops_left > 0 {
-    // A chip finds room less often against a side, so retries reach out to where it would just
-    // touch the slab. It leaves its own ring after the first of them.
-    (x, y) = match drops - drops_left {
+  while not effort.is_spent() {
+    // A chip finds room less often against a side, so later drops reach out to where it would just
+    // touch the slab. It leaves its own ring after the second drop, or the first if that met a
+    // crowd.
+    (x, y) = match effort.drops_made {
       0 => spot_on(ring, slab, 0, edit rng)
-      1 => spot_on(ring, slab, half_width, edit rng)
+      1 if not effort.has_met_crowd() => spot_on(ring, slab, half_width, edit rng)
       else => spot_on(rng.float(), slab, half_width, edit rng)
     }
 
-    drops_left -= 1
+    effort.count_drop()
 
     // A chip that would cross a side is slid in against it. If the sides turned chips away, they'd
     // crowd into the tile, which would then show more of them than a wide floor does.
@@ -127,10 +113,10 @@ fn find_room(
 
     // Most drops get wedged in the mix, and it's quicker to find that out without the sprinkle.
     if first_mixed > 0 {
-      start = nudge(slab, loose, start, allowed, first_mixed, edit drops_left) else continue
+      start = nudge(slab, loose, start, allowed, first_mixed, edit effort) else continue
     }
 
-    if nudge(slab, loose, start, allowed, 0, edit drops_left) is some(center) { return center }
+    if nudge(slab, loose, start, allowed, 0, edit effort) is some(center) { return center }
   }
 
   none
@@ -153,7 +139,7 @@ fn nudge(
   start: Point,
   allowed: Bounds,
   first: Size,
-  edit drops_left: Int,
+  edit effort: Effort,
 ) -> Point? {
   claim if allowed.contains(start) and result is some(center) { allowed.contains(center) }
 
@@ -163,10 +149,7 @@ fn nudge(
     // size depends on the mix, and the mix mustn't move a sprinkled chip.
     var neighbors = slab.chips_near(chip.bounds, first)
     if loose.is_sprinkled { neighbors.sort() }
-
-    // A large chip can be near thousands of sprinkled ones, which is slow, and so uses up its
-    // drops. A hundred neighbors cost one, and ten thousand cost ten.
-    drops_left -= neighbors.size.isqrt() / 10
+    effort.count_nudge(neighbors.size)
 
     // Moving at each push finds room in far fewer drops than moving once by their sum.
     var strain = 0.0
