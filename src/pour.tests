@@ -1,3 +1,4 @@
+import random
 import ./helpers { at, poured, small_recipe }
 import ./outline { outline }
 import ./recipe { Recipe }

@@ -41,8 +41,9 @@ spec fn is_between(low: Point, point: Point, high: Point) -> Bool {
   low.x <= point.x <= high.x and low.y <= point.y <= high.y and low.z <= point.z <= high.z
 }
 
-// Returns a slab of plain cement. `cell_size` changes only the speed, and is best near a chip's
-// size.
+// Returns a slab of plain cement. It's quickest with a `cell_size` near a chip's size. That never
+// changes whether a chip fits, but it sets the order of `chips_near`, and so decides where the
+// search leaves a mixed chip.
 pub fn Slab.new(far_corner: Point, cell_size: Int) -> Slab {
   claim result.chips.is_empty() and result.bounds == Bounds { low: origin, high: far_corner }
 
@@ -95,7 +96,8 @@ pub fn Slab.chip_at(self, point: Point) -> Size? {
   none
 }
 
-// Returns the position in `chips`, from `first` on, of each one whose box meets this one.
+// Returns the position in `chips`, from `first` on, of each one whose box meets this one. Their
+// order depends on the size of the cells.
 pub fn Slab.chips_near(self, bounds: Bounds, first: Size) -> List<Size> {
   var near = List<Size>()
   for cell in @grid.cells_in(bounds) {
