@@ -2,7 +2,7 @@
 import random
 import ./chip { Stone }
 import ./geometry { Coordinate, Point, rounded, units_per_mm }
-import ./recipe { Amount, Kind, Millimeters, Recipe, grams_per_liter }
+import ./recipe { Kind, Millimeters, Recipe, sprinkled_volume }
 import ./shapes { BrokenStone, Lie }
 
 type Margin = Coordinate where it >= 0
@@ -31,11 +31,6 @@ pub fn slab_volume(recipe: Recipe) -> F64 {
   F64(corner.x * corner.y * corner.z)
 }
 
-// The volume of this many kilograms of stone on each square meter of a slab with this far corner.
-fn sprinkled_volume(corner: Point, rate: Amount) -> F64 {
-  F64(corner.x * corner.y) * F64(1000 * rate.units) / F64(grams_per_liter)
-}
-
 // A chip that has no place yet. `kind` is a position in the recipe's `kinds`.
 pub data LooseChip { kind: Size, stone: Frozen<Stone>, volume: F64, is_sprinkled: Bool }
 
@@ -61,7 +56,8 @@ pub fn measure(recipe: Recipe, limit: Size = max_chips) -> List<LooseChip> {
 
   all_parts = F64(recipe.kinds.sum(kind => kind.parts().units))
   corner = far_corner(recipe)
-  mix_volume = slab_volume(recipe) - sprinkled_volume(corner, recipe.total_rate())
+  area = corner.x * corner.y
+  mix_volume = slab_volume(recipe) - sprinkled_volume(recipe.total_rate(), area)
   chip_volume = mix_volume * F64(recipe.fill.units) / 10_000.0
 
   // Mixed and sprinkled kinds count their streams apart, so that neither changes the other's
@@ -75,7 +71,7 @@ pub fn measure(recipe: Recipe, limit: Size = max_chips) -> List<LooseChip> {
       }
       :sprinkled(rate) => {
         sprinkled_stream -= 1
-        (sprinkled_stream, sprinkled_volume(corner, rate))
+        (sprinkled_stream, sprinkled_volume(rate, area))
       }
     }
 

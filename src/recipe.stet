@@ -21,7 +21,15 @@ pub type Parts = Amount where 0 < it <= 1_000_000
 pub type Rate = Amount where 0 < it <= 100  // Kilograms per square meter.
 
 // What all stone weighs. A liter covers a square meter to a depth of 1 mm.
-pub const grams_per_liter = 2700
+const grams_per_liter = 2700
+
+// The cubic units of stone that a rate puts on this many square units.
+pub fn sprinkled_volume(rate: Amount, area: Int) -> F64 {
+  F64(area) * F64(1000 * rate.units) / F64(grams_per_liter)
+}
+
+// How many units thick a rate's stone would be as a solid layer.
+pub fn layer_thickness(rate: Amount) -> F64 { sprinkled_volume(rate, area: 1) }
 
 // The cement, or one color of chip.
 pub data Material { name: Text, color: Color }

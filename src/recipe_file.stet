@@ -2,7 +2,7 @@
 import colors { Color }
 import ./recipe {
   Amount, ChipSize, Depth, Dose, Kind, Material, Millimeters, Parts, Percent, Rate, Recipe,
-  Resolution, Share, Target, Thickness, TileSize, cement, grams_per_liter, mm,
+  Resolution, Share, Target, Thickness, TileSize, cement, layer_thickness, mm,
 }
 import ./shapes { Shape }
 
@@ -154,7 +154,7 @@ fn complete(edit draft: Recipe, given: Set<Setting>) {
     }
   }
 
-  if 1000 * draft.total_rate().units >= grams_per_liter * draft.thickness.units {
+  if layer_thickness(draft.total_rate()) >= F64(draft.thickness.units) {
     fail Mistake {
       message: "the `sprinkle` rates would fill the whole slab of {mm(draft.thickness)} mm",
     }
