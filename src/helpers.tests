@@ -3,10 +3,12 @@ import colors { Color }
 import vectors { vec3 }
 import ./chip { Chip, Stone }
 import ./geometry { Point }
-import ./mix
+import ./mix { LooseChip }
+import ./outcome { Outcome }
 import ./pour { Pour }
 import ./recipe { Recipe }
 import ./recipe_file
+import ./survey { survey }
 
 pub fn at(x: Int, y: Int, z: Int) -> Point { Point { x, y, z } }
 
@@ -26,6 +28,15 @@ pub fn small_recipe(lines: Str) -> Recipe {
 
 pub fn poured(recipe: Recipe) -> Pour {
   pour.pour(mix.measure(recipe), mix.far_corner(recipe), recipe.seed)
+}
+
+pub fn outcome_of(recipe: Recipe) -> Outcome {
+  surveyed(recipe, mix.measure(recipe), poured(recipe))
+}
+
+// The outcome of a pour that a test has made or changed itself.
+pub fn surveyed(recipe: Recipe, measured: [LooseChip], made: Pour) -> Outcome {
+  Outcome(recipe, measured, made, survey(recipe, made.slab, _ => {}))
 }
 
 pub fn read_color(name: Str) -> Color { colors.parse(name) else panic("that isn't a color") }

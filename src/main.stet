@@ -8,8 +8,9 @@ import system
 import unix { Stderr }
 import ./leftovers
 import ./mix { LooseChip }
+import ./outcome { Outcome }
 import ./paint
-import ./pour { Pour }
+import ./pour
 import ./recipe { Depth, Recipe }
 import ./recipe_file
 import ./report
@@ -38,10 +39,10 @@ data Failure { trouble: Trouble, message: Text }
 // The other modules' claims are about whatever they're given. These say what a run gives them.
 
 // It pours just once, with all of the recipe's chips, into a slab of the recipe's size.
-claim before pour.pour(chips, far_corner, seed) {
+claim before pour.pour(given, far_corner, seed) {
   not pour.pour called and any mix.measure(recipe, _) returned measured {
     is_read(recipe)
-      and identical(chips, measured)
+      and identical(given, measured)
       and far_corner == mix.far_corner(recipe)
       and seed == recipe.seed
   }
@@ -59,19 +60,15 @@ claim before paint.ppm(painted, slab, recipe) {
   is_read(recipe) and is_poured(slab) and last tile.cut returned latest and latest == painted
 }
 
-// The sheet and the report get the mix, the pour and the counts just as they came out.
-claim before sheet.svg(recipe, mixed, poured, found) {
-  is_outcome(recipe, poured, found) and is_measured(mixed)
-}
-
-claim before report.describe(recipe, mixed, poured, found) {
-  is_outcome(recipe, poured, found) and is_measured(mixed)
-}
+// The sheet and the report get the measured chips, the pour and the counts just as they came out.
+claim before sheet.svg(outcome) { is_of_this_run(outcome) }
+claim before report.describe(outcome) { is_of_this_run(outcome) }
 
 // No chip of a `sprinkle` line is in the slab unless it starts at the surface.
-claim before report.describe(recipe, _, poured, _) {
-  every chip in poured.slab.chips {
-    recipe.kinds.get(chip.kind) is some(kind) and (kind.dose is :mixed(_) or chip.bounds.low.z == 0)
+claim before report.describe(outcome) {
+  every chip in outcome.pour.slab.chips {
+    outcome.recipe.kinds.get(chip.kind) is some(kind)
+      and (kind.dose is :mixed(_) or chip.bounds.low.z == 0)
   }
 }
 
@@ -96,20 +93,17 @@ spec fn is_read(recipe: Recipe) -> Bool {
   last recipe_file.parse returned parsed and identical(recipe, parsed)
 }
 
-spec fn is_measured(chips: [LooseChip]) -> Bool {
-  any mix.measure(_, _) returned measured { identical(chips, measured) }
-}
-
 spec fn is_poured(slab: Slab) -> Bool {
   last pour.pour returned poured and identical(slab, poured.slab)
 }
 
-spec fn is_outcome(recipe: Recipe, poured: Pour, found: Survey) -> Bool {
-  is_read(recipe)
-    and last pour.pour returned made
-    and identical(poured, made)
-    and last survey.survey returned surveyed
-    and identical(found, surveyed)
+spec fn is_of_this_run(outcome: Outcome) -> Bool {
+  is_read(outcome.recipe)
+    and last pour.pour returned poured
+    and identical(outcome.pour, poured)
+    and last survey.survey returned found
+    and identical(outcome.survey, found)
+    and any mix.measure(_, _) returned measured { identical(outcome.measured, measured) }
 }
 
 fn read_recipe(file: cli.File) -> Recipe {
@@ -141,12 +135,12 @@ fn run(options: Options) {
   }
 
   recipe = read_recipe(options.recipe)
-  chips = mix.measure(recipe) catch _ {
+  measured = mix.measure(recipe) catch _ {
     message = "the slab would need over {mix.max_chips.with_commas()} chips. Use a smaller tile or a thinner slab"
     fail Failure { trouble: :bad_recipe, message }
   }
 
-  saved = publish(recipe, chips, options) catch io.Error(e) {
+  saved = publish(recipe, measured, options) catch io.Error(e) {
     fail Failure { trouble: :write_failed, message: "{e}" }
   }
 
@@ -154,7 +148,7 @@ fn run(options: Options) {
 }
 
 // Returns the depths whose tiles it saved.
-fn publish(recipe: Recipe, chips: [LooseChip], options: Options) -> List<Depth> {
+fn publish(take recipe: Recipe, take measured: List<LooseChip>, options: Options) -> List<Depth> {
   proved require recipe.has_ordered_depths()
 
   // There's only one slab to cut.
@@ -181,8 +175,8 @@ fn publish(recipe: Recipe, chips: [LooseChip], options: Options) -> List<Depth> 
   }
 
   // Nobody is sent to a tile that wasn't saved, or that shows another depth.
-  claim before report.describe(_, _, _, found) {
-    depth = found.exposures[found.recommended].depth
+  claim before report.describe(outcome) {
+    depth = outcome.survey.exposures[outcome.survey.recommended].depth
     if options.best_only {
       any paint.ppm(painted, _, _) returned picture {
         painted.depth == depth and io.save(tile_path(options.out.path(), depth), picture) returned _
@@ -198,11 +192,12 @@ fn publish(recipe: Recipe, chips: [LooseChip], options: Options) -> List<Depth> 
 
   folder = options.out.path()
   io.make_folders(folder)  // This comes first, so that a bad name doesn't waste a long pour.
-  poured = pour.pour(chips, mix.far_corner(recipe), recipe.seed)
+  poured = pour.pour(measured, mix.far_corner(recipe), recipe.seed)
   found = survey_and_save_tiles(recipe, poured.slab, options)
-  save_picture(sheet_path(folder), sheet.svg(recipe, chips, poured, found), options.recipe)
-  io.with_stdout(print => print(report.describe(recipe, chips, poured, found)))
-  if options.best_only { [found.best_depth()] } else { recipe.depths }
+  outcome = Outcome(recipe, measured, poured, found)
+  save_picture(sheet_path(folder), sheet.svg(outcome), options.recipe)
+  io.with_stdout(print => print(report.describe(outcome)))
+  if options.best_only { [outcome.survey.best_depth()] } else { outcome.recipe.depths }
 }
 
 fn survey_and_save_tiles(recipe: Recipe, slab: Slab, options: Options) -> Survey {

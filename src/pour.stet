@@ -12,17 +12,17 @@ import ./slab { Slab }
 
 pub data Pour { slab: Slab, unplaced: List<LooseChip> }
 
-pub fn pour(chips: [LooseChip], far_corner: Point, seed: Int) -> Pour {
-  // Each chip is either in the slab or left over, and keeps its kind.
+pub fn pour(measured: [LooseChip], far_corner: Point, seed: Int) -> Pour {
+  // Each chip is either in the slab or unplaced, and keeps its kind.
   claim every kind: Size {
-    result.placed_of(kind) + result.unplaced_of(kind) == chips.count(chip => chip.kind == kind)
+    result.placed_of(kind) + result.unplaced_of(kind) == measured.count(chip => chip.kind == kind)
   }
 
   // They're the very stones that were measured out. None is swapped for one that fits more easily.
   claim is_permutation(
     result.slab.chips.map(chip => (chip.kind, chip.stone))
       + result.unplaced.map(chip => (chip.kind, chip.stone)),
-    chips.map(chip => (chip.kind, chip.stone)),
+    measured.map(chip => (chip.kind, chip.stone)),
   )
 
   claim result.slab.bounds == Bounds { low: origin, high: far_corner }
@@ -30,14 +30,14 @@ pub fn pour(chips: [LooseChip], far_corner: Point, seed: Int) -> Pour {
   // Only a kind that's mixed has chips that start below the surface.
   claim every chip in result.slab.chips {
     chip.bounds.low.z == 0
-      or any loose in chips { loose.kind == chip.kind and not loose.is_sprinkled }
+      or any loose in measured { loose.kind == chip.kind and not loose.is_sprinkled }
   }
 
-  var slab = Slab(far_corner, cell_size(far_corner, chips.size)), unplaced = List<LooseChip>()
+  var slab = Slab(far_corner, cell_size(far_corner, measured.size)), unplaced = List<LooseChip>()
   var search = Search(seed), effort = Effort.full()
-  for index, loose in chips {
+  for index, loose in measured {
     // A crowded surface says nothing about the room under it.
-    if index > 0 and chips[index - 1].is_sprinkled and not loose.is_sprinkled {
+    if index > 0 and measured[index - 1].is_sprinkled and not loose.is_sprinkled {
       effort = Effort.full()
       search.start_mix(slab)
     }

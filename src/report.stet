@@ -1,46 +1,30 @@
 // The report that the command prints.
 import unicode { Align }
 import ./look
-import ./mix { LooseChip }
+import ./mix
+import ./outcome { Outcome }
 import ./pour { Pour }
 import ./recipe { Depth, Kind, Millimeters, Recipe, mm }
-import ./survey { Survey }
 import ./tile { Exposure }
 
-// `measured` is all the chips that went to the pour, whether mixed or sprinkled.
-pub fn describe(recipe: Recipe, measured: [LooseChip], pour: Pour, survey: Survey) -> Text {
+pub fn describe(outcome: Outcome) -> Text {
+  Outcome { recipe, pour, survey, .. } = outcome
   best = survey.best_depth()
-  "{describe_pour(recipe, measured, pour)}\n{describe_exposures(recipe, survey.exposures)}\n"
+  "{describe_pour(outcome)}\n{describe_exposures(recipe, survey.exposures)}\n"
     + "{describe_look(recipe)}\nRecommended depth: {mm(best)} mm, in {tile_name(best)}\n"
     + lines_of(describe_ground_away(recipe, pour, best))
 }
 
 pub fn tile_name(depth: Depth) -> Text { "tile-{mm(depth)}mm.ppm" }
 
-// What became of one kind's chips.
-data Tally { measured: Size, placed: Size, unplaced: Size }
-
-// What was measured out is counted apart from the pour, so that a chip which went missing would
-// show.
-fn tally_of(kind: Size, measured: [LooseChip], pour: Pour) -> Tally {
-  claim result.measured == measured.count(chip => chip.kind == kind)
-  claim result.placed == pour.slab.chips.count(chip => chip.kind == kind)
-  claim result.unplaced == pour.unplaced.count(chip => chip.kind == kind)
-
-  Tally {
-    measured: measured.count(chip => chip.kind == kind),
-    placed: pour.placed_of(kind),
-    unplaced: pour.unplaced_of(kind),
-  }
-}
-
-fn describe_pour(recipe: Recipe, measured: [LooseChip], pour: Pour) -> Text {
+fn describe_pour(outcome: Outcome) -> Text {
+  Outcome { recipe, pour, tallies, .. } = outcome
   side = mm(Millimeters.units(pour.slab.bounds.high.x))
   var mixed: List<List<Text>> = [["Chips", "Size", "Shape", "Mixed", "Placed", "Unplaced"]]
   var sprinkled: List<List<Text>> = [["Sprinkled", "Size", "Shape", "Thrown", "Placed", "Unplaced"]]
   for index, kind in recipe.kinds {
     name = recipe.materials[kind.material].name
-    tally = tally_of(index, measured, pour)
+    tally = tallies[index]
     edit rows = if kind.is_sprinkled() { sprinkled } else { mixed }
     rows.push(
       [name, describe_size(kind), kind.shape.name]
@@ -50,30 +34,27 @@ fn describe_pour(recipe: Recipe, measured: [LooseChip], pour: Pour) -> Text {
 
   var tables = table_of(mixed, labels: 3)
   if recipe.has_sprinkle() { tables.add("\n{table_of(sprinkled, labels: 3)}") }
-  warnings = lines_of(describe_missing(recipe, measured, pour))
+  warnings = lines_of(describe_missing(outcome))
   "Slab: {side} x {side} x {mm(recipe.thickness)} mm, seed {recipe.seed}\n\n"
     + "{tables}\n{describe_unplaced(recipe, pour)}\n{warnings}"
 }
 
-// Returns a sentence for each kind that has a share but no chip in the slab. Those that got no
-// chips come before those that placed none, and of each, the mixed kinds come first.
-pub fn describe_missing(recipe: Recipe, measured: [LooseChip], pour: Pour) -> List<Text> {
-  var missing = List<(Kind, Bool)>()
-  for index, kind in recipe.kinds {
-    has_share = kind.is_sprinkled() or recipe.fill > 0
-    if has_share and not pour.slab.chips.any(chip => chip.kind == index) {
-      missing.push((kind, measured.any(chip => chip.kind == index)))
-    }
-  }
-
-  missing.sort_by(((kind, has_chips)) => (has_chips, kind.is_sprinkled()))
-  missing.map(((kind, has_chips)) => {
-    if has_chips {
-      "No {describe_kind(recipe, kind)} {kind.shape.name} could be placed."
-    } else {
-      "In a slab this small, the share of {describe_kind(recipe, kind)} is less than one chip."
-    }
+// Returns a sentence for each kind that has a share but no chip in the slab.
+pub fn describe_missing(outcome: Outcome) -> List<Text> {
+  recipe = outcome.recipe
+  too_few = mixed_first(outcome.missing_kinds(:none_measured)).map(kind => {
+    "In a slab this small, the share of {describe_kind(recipe, kind)} is less than one chip."
   })
+
+  unplaced = mixed_first(outcome.missing_kinds(:none_placed)).map(kind => {
+    "No {describe_kind(recipe, kind)} {kind.shape.name} could be placed."
+  })
+
+  too_few + unplaced
+}
+
+fn mixed_first(kinds: [Kind]) -> List<Kind> {
+  kinds.filter(kind => not kind.is_sprinkled()) + kinds.filter(kind => kind.is_sprinkled())
 }
 
 // Returns a sentence for each sprinkled kind that loses any chips at this depth.

@@ -1,4 +1,4 @@
-import ./helpers { at, diamond, poured, rows_of, small_recipe }
+import ./helpers { at, diamond, outcome_of, poured, rows_of, small_recipe, surveyed }
 
 test "a chip that went missing in the pour would still show as mixed" {
   recipe = small_recipe("chips rust 4 chunk 1\nchips coal 9 block 1\nfill 20\nthickness 7")
@@ -6,7 +6,7 @@ test "a chip that went missing in the pour would still show as mixed" {
   (large, small) = (all[0], all[all.size - 1])
   result = pour.pour([large, small, small], mix.far_corner(recipe), 1)
 
-  rows = rows_of(describe_pour(recipe, [large, small, small, small], result))
+  rows = rows_of(describe_pour(surveyed(recipe, [large, small, small, small], result)))
   expect rows.has("rust 4 mm chunk 3 2 0") and rows.has("coal 9 mm block 1 0 1")
   expect rows.any(row => row.starts_with("1 chip couldn't be placed"))
 }
@@ -27,7 +27,7 @@ test "each table has its own kinds in the recipe's order, however their lines ar
     thickness 6
     """)
 
-  expect describe_pour(recipe, mix.measure(recipe), poured(recipe)) == """
+  expect describe_pour(outcome_of(recipe)) == """
     Slab: 42 x 42 x 6 mm, seed 1
 
     Chips  Size  Shape  Mixed  Placed  Unplaced

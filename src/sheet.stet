@@ -5,14 +5,13 @@ import unicode
 import unicode/wrapping
 import ./geometry { Bounds, Point }
 import ./look
-import ./mix { LooseChip }
+import ./outcome { Outcome }
 import ./outline { outline }
 import ./paint
-import ./pour { Pour }
 import ./recipe { Depth, Recipe, cement, mm }
 import ./report
 import ./slab { Slab }
-import ./survey { Survey, window_of }
+import ./survey { window_of }
 import ./tile { Exposure }
 
 // The layout, in the picture's own pixels.
@@ -28,14 +27,14 @@ const share_width = 65
 const unplaced_baseline = 102
 const warning_letter_width = 6
 
-pub fn svg(recipe: Recipe, measured: [LooseChip], pour: Pour, survey: Survey) -> Text {
+pub fn svg(outcome: Outcome) -> Text {
+  Outcome { recipe, pour, survey, .. } = outcome
   count = survey.exposures.size
   columns = if count <= 4 { 2 } else { 3 }
   panel_height = tile_side + caption_height + line_height * recipe.materials.size + gap / 2
   width = gap + columns * (tile_side + gap)
   best = survey.best_depth()
-  sentences = report.describe_missing(recipe, measured, pour)
-    + report.describe_ground_away(recipe, pour, best)
+  sentences = report.describe_missing(outcome) + report.describe_ground_away(recipe, pour, best)
   warnings = draw_warnings(sentences, width - 2 * gap)
   panels_top = heading_height + warnings.size * line_height
   height = panels_top + count.ceil_div(columns) * panel_height + gap / 2

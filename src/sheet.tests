@@ -1,14 +1,11 @@
 import ./geometry { rounded }
-import ./helpers { at, diamond, poured, small_recipe }
+import ./helpers { at, diamond, outcome_of, poured, small_recipe, surveyed }
+import ./mix
 import ./pictures { Panel, numbers, read_panels, read_tags }
 import ./shapes { Shape }
-import ./survey { survey }
 import ./tile { cut }
 
-fn sheet_for(recipe: Recipe) -> Text {
-  pour = poured(recipe)
-  svg(recipe, mix.measure(recipe), pour, survey(recipe, pour.slab, _ => {}))
-}
+fn sheet_for(recipe: Recipe) -> Text { svg(outcome_of(recipe)) }
 
 test "each depth has a panel, and only the recommended one is marked" {
   sheet = sheet_for(small_recipe("chips rust 3-5 chunk 1\nfill 25\ndepths 0 4 9.99\nlook rust 30"))
@@ -70,7 +67,7 @@ fn panels_of_two_chips(lines: Str) -> List<Panel> {
   var pour = poured(Recipe { ..recipe, fill: 0 })
   expect pour.slab.place(diamond(at(850, 850, 400), 300, kind: 1))
   expect pour.slab.place(diamond(at(1250, 1250, 200), 200, kind: 0))
-  read_panels(svg(recipe, mix.measure(recipe), pour, survey(recipe, pour.slab, _ => {})))
+  read_panels(svg(surveyed(recipe, mix.measure(recipe), pour)))
 }
 
 test "a caption has its own depth's shares as numbers and bars, and the look as ticks" {
@@ -195,14 +192,12 @@ test "the sheet has the report's sentences on missing kinds, in order, however m
     depths {each("1", "1 2 3 4 5")}
     """)
 
-  (mixed, pour) = (mix.measure(recipe), poured(recipe))
-  found = survey(recipe, pour.slab, _ => {})
-  printed = report.describe(recipe, mixed, pour, found)
+  outcome = outcome_of(recipe)
+  printed = report.describe(outcome)
   too_few = printed.lines().filter(line => line.ends_with("less than one chip."))
   unplaced = printed.lines().filter(line => line.ends_with("could be placed."))
   expect too_few.size == count and unplaced.size == Int(width == 20)
-  expect read_warnings(svg(recipe, mixed, pour, found)).join("\n")
-    == (too_few + unplaced).join("\n")
+  expect read_warnings(svg(outcome)).join("\n") == (too_few + unplaced).join("\n")
 }
 
 test "no sentence is cut off or hides anything, whatever its name's length or script" {
@@ -228,14 +223,13 @@ test "sentences on chips that are ground away follow those on missing kinds, as 
     look cement 100
     """)
 
-  (measured, pour) = (mix.measure(recipe), poured(recipe))
-  found = survey(recipe, pour.slab, _ => {})
-  printed = report.describe(recipe, measured, pour, found)
+  outcome = outcome_of(recipe)
+  printed = report.describe(outcome)
   missing = printed.lines().filter(line => line.ends_with("less than one chip."))
   lost = printed.lines().filter(line => line.starts_with("Ground away at 3 mm"))
   expect missing.size == 2 and lost.size == count
 
-  lines = read_warnings(svg(recipe, measured, pour, found))
+  lines = read_warnings(svg(outcome))
   expect lines.join("").replace(" ", "") == (missing + lost).join("").replace(" ", "")
 }
 
@@ -263,7 +257,8 @@ test "the report and the sheet name just the kinds that have a share but no chip
   }
 
   recipe = small_recipe(lines)
-  (measured, pour) = (mix.measure(recipe), poured(recipe))
+  outcome = outcome_of(recipe)
+  pour = outcome.pour
   var too_few = List<Text>(), unplaced = List<Text>()
   for (is_sprinkled, prefix) in [(false, ""), (true, "sprinkled ")] {
     if recipe.fill == 0 and not is_sprinkled { continue }
@@ -278,13 +273,12 @@ test "the report and the sheet name just the kinds that have a share but no chip
     }
   }
 
-  found = survey(recipe, pour.slab, _ => {})
-  printed = report.describe(recipe, measured, pour, found)
+  printed = report.describe(outcome)
   paragraph = [report.describe_unplaced(recipe, pour)] + too_few + unplaced
   expect printed.contains("\n\n{paragraph.join("\n")}\n\n")
 
   sentences = too_few + unplaced + report.describe_ground_away(recipe, pour, 3)
-  expect read_warnings(svg(recipe, measured, pour, found)).join("").replace(" ", "")
+  expect read_warnings(svg(outcome)).join("").replace(" ", "")
     == sentences.join("").replace(" ", "")
 }
 
