@@ -6,10 +6,10 @@ import cli
 import io
 import system
 import unix { Stderr }
-import ./leftovers
 import ./mix { LooseChip }
 import ./outcome { Outcome }
 import ./paint
+import ./picture_files { sheet_path, stale_tiles, tile_name, tile_path }
 import ./pour
 import ./recipe { Depth, Recipe }
 import ./recipe_file
@@ -128,7 +128,7 @@ fn run(options: Options) {
       and last survey.survey returned found
       and any io.list_names(folder) returned names {
         own: List<Depth> = if options.best_only { [found.best_depth()] } else { parsed.depths }
-        folder == options.out.path() and leftovers.among(names, own).is_empty()
+        folder == options.out.path() and stale_tiles(names, own).is_empty()
       }
 
     is_clean or Stderr.write returned :done
@@ -144,7 +144,7 @@ fn run(options: Options) {
     fail Failure { trouble: :write_failed, message: "{e}" }
   }
 
-  point_out_leftovers(options.out.path(), saved)
+  warn_of_stale_tiles(options.out.path(), saved)
 }
 
 // Returns the depths whose tiles it saved.
@@ -227,15 +227,15 @@ fn save_picture(path: Path, picture: [u8], source: cli.File) {
   io.save(path, picture)
 }
 
-fn point_out_leftovers(folder: Path, own: [Depth]) {
+fn warn_of_stale_tiles(folder: Path, own: [Depth]) {
   names = io.list_names(folder) catch e {
     warn("can't list the folder, so it may have tiles that aren't from this run: {e}")
     return
   }
 
-  others = leftovers.among(names, own)
-  if not others.is_empty() {
-    warn("not from this run: {others.map(depth => report.tile_name(depth)).join(", ")}")
+  stale = stale_tiles(names, own)
+  if not stale.is_empty() {
+    warn("not from this run: {stale.map(depth => tile_name(depth)).join(", ")}")
   }
 }
 
@@ -245,13 +245,6 @@ fn warn(message: Str) {
     fail Failure { trouble: :write_failed, message }
   }
 }
-
-fn tile_path(folder: Path, depth: Depth) -> Path { picture_path(folder, report.tile_name(depth)) }
-fn sheet_path(folder: Path) -> Path { picture_path(folder, "sheet.svg") }
-
-// The name goes in as data, so `io.save` refuses a link there. It would follow one whose name was
-// written out in the path.
-fn picture_path(folder: Path, name: Str) -> Path { "{folder}/{name}" }
 
 fn main() -> u8 {
   claim if result == 0 { run never failed }

@@ -3,6 +3,7 @@ import unicode { Align }
 import ./look
 import ./mix
 import ./outcome { Outcome }
+import ./picture_files { tile_name }
 import ./pour { Pour }
 import ./recipe { Depth, Kind, Millimeters, Recipe, mm }
 import ./tile { Exposure }
@@ -14,8 +15,6 @@ pub fn describe(outcome: Outcome) -> Text {
     + "{describe_look(recipe)}\nRecommended depth: {mm(best)} mm, in {tile_name(best)}\n"
     + lines_of(describe_ground_away(recipe, pour, best))
 }
-
-pub fn tile_name(depth: Depth) -> Text { "tile-{mm(depth)}mm.ppm" }
 
 fn describe_pour(outcome: Outcome) -> Text {
   Outcome { recipe, pour, tallies, .. } = outcome
