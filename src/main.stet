@@ -117,6 +117,13 @@ fn read_recipe(file: cli.File) -> Recipe {
   }
 }
 
+fn measure_chips(recipe: Recipe) -> List<LooseChip> {
+  mix.measure(recipe) catch _ {
+    message = "the slab would need over {mix.max_chips.with_commas()} chips. Use a smaller tile or a thinner slab"
+    fail Failure { trouble: :bad_recipe, message }
+  }
+}
+
 fn run(options: Options) {
   // It can't succeed without getting as far as the report, or if the output was lost.
   claim if succeeds { report.describe called and io.with_stdout returned _ }
@@ -133,23 +140,6 @@ fn run(options: Options) {
 
     is_clean or Stderr.write returned :done
   }
-
-  recipe = read_recipe(options.recipe)
-  measured = mix.measure(recipe) catch _ {
-    message = "the slab would need over {mix.max_chips.with_commas()} chips. Use a smaller tile or a thinner slab"
-    fail Failure { trouble: :bad_recipe, message }
-  }
-
-  saved = publish(recipe, measured, options) catch io.Error(e) {
-    fail Failure { trouble: :write_failed, message: "{e}" }
-  }
-
-  warn_of_stale_tiles(options.out.path(), saved)
-}
-
-// Returns the depths whose tiles it saved.
-fn publish(take recipe: Recipe, take measured: List<LooseChip>, options: Options) -> List<Depth> {
-  proved require recipe.has_ordered_depths()
 
   // There's only one slab to cut.
   claim pour.pour.calls.size <= 1
@@ -185,32 +175,39 @@ fn publish(take recipe: Recipe, take measured: List<LooseChip>, options: Options
   }
 
   // The report comes only once the tiles and the sheet have been saved.
-  claim before report.describe {
-    tile_count = if options.best_only { 1 } else { recipe.depths.size }
+  claim before report.describe(outcome) {
+    tile_count = if options.best_only { 1 } else { outcome.recipe.depths.size }
     io.save.calls.size == tile_count + 1 and io.save never failed
   }
+
+  recipe = read_recipe(options.recipe)
+  measured = measure_chips(recipe)
 
   folder = options.out.path()
   io.make_folders(folder)  // This comes first, so that a bad name doesn't waste a long pour.
   poured = pour.pour(measured, mix.far_corner(recipe), recipe.seed)
-  found = survey_and_save_tiles(recipe, poured.slab, options)
+  (found, saved_depths) = survey_and_save_tiles(recipe, poured.slab, options)
+
   outcome = Outcome(recipe, measured, poured, found)
   save_picture(sheet_path(folder), sheet.svg(outcome), options.recipe)
   io.with_stdout(print => print(report.describe(outcome)))
-  if options.best_only { [outcome.survey.best_depth()] } else { outcome.recipe.depths }
+  warn_of_stale_tiles(folder, saved_depths)
 }
 
-fn survey_and_save_tiles(recipe: Recipe, slab: Slab, options: Options) -> Survey {
+// Returns the survey, and the depths whose tiles were saved.
+fn survey_and_save_tiles(recipe: Recipe, slab: Slab, options: Options) -> (Survey, List<Depth>) {
   proved require recipe.has_ordered_depths()
 
   if not options.best_only {
-    return survey.survey(recipe, slab, tile => save_tile(tile, slab, recipe, options))
+    found = survey.survey(recipe, slab, tile => save_tile(tile, slab, recipe, options))
+    return (found, recipe.depths)
   }
 
   // Tiles can be large, so the best is cut again and not kept while the others are counted.
   found = survey.survey(recipe, slab, _ => {})
-  save_tile(tile.cut(slab, survey.window_of(recipe), found.best_depth()), slab, recipe, options)
-  found
+  best = found.best_depth()
+  save_tile(tile.cut(slab, survey.window_of(recipe), best), slab, recipe, options)
+  (found, [best])
 }
 
 fn save_tile(tile: Tile, slab: Slab, recipe: Recipe, options: Options) {
@@ -250,7 +247,13 @@ fn main() -> u8 {
   claim if result == 0 { run never failed }
 
   options = cli.read<Options>("terrazzo") catch e { return cli.report(e) }
-  run(options) catch failure {
+  run(options) catch e {
+    // Reading the recipe and listing the folder catch their own errors, so the rest are writes.
+    failure = match e {
+      Failure(known) => known
+      io.Error(error) => Failure { trouble: :write_failed, message: "{error}" }
+    }
+
     return io.report(failure.trouble.exit_code, "terrazzo: {system.unquoted_line(failure.message)}")
   }
 
