@@ -65,6 +65,7 @@ None.
 - Each chip is a little lighter or darker than its color, and a PPM tile has grain.
 - A tile can miss a chip that's smaller than a pixel. The sheet draws outlines, to the nearest 0.01 mm, so
   it leaves out only a tip that's finer than that.
+- A sprinkled chip that ends just at the recommended depth is ground away, though that tile may show it.
 - On the sheet, long names take room from the bars, and very long ones are squeezed to fit.
 - A run replaces `sheet.svg` and the tiles that it saves, and prints the report only after all are saved.
   With `--best-only`, the recipe may have the name of a tile that isn't saved.
